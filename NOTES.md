@@ -1,0 +1,19 @@
+# Notes
+
+## Open questions about the spec
+- **What is "a change"?** It's taken to be a whole plan, whose steps switch one value each. The
+  saving has to exceed the switching cost for the plan, and not for each step, since an input may
+  have to turn eager at a loss so that a value which needs it can.
+- **What if a value is pinned to a mode that it isn't in?** A pin is an order and not a proposal, so
+  it switches that value, and those that it drags along, whatever that costs.
+- **A saving over how long?** Over a horizon that the user sets.
+- **Does an on-demand value keep its result until an input changes?** Feeds often don't and build
+  tools do, so it's a setting. By default it doesn't.
+
+## Rules that must always hold
+1. Every input of an eager value is eager too, after each step of a change.
+2. A value that I pinned keeps its mode until I unpin it.
+3. Pins that can't all be kept are refused, no others are, and a refusal changes nothing.
+4. I'm never asked to make a change unless its predicted saving exceeds its switching cost.
+5. No other boundary that keeps these rules is cheaper than the one I'm given, switching included.
+6. A read or a write counts once for each value that it reaches, however many paths lead there.

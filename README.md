@@ -1,0 +1,2 @@
+# eagerness
+Decides which derived values in a dependency graph to keep fresh and which to compute when asked.
