@@ -1,0 +1,32 @@
+// Value 3 needs 1 and 2, which both need 0.
+fn diamond() -> Graph {
+  var graph = Graph.new()
+  graph.add([])
+  graph.add([0])
+  graph.add([0])
+  graph.add([1, 2])
+  graph
+}
+
+test "a new value starts on demand, and its inputs know of it" {
+  graph = diamond()
+  expect graph.modes.all(mode => mode == :on_demand)
+  expect graph.dependents == [[1, 2], [3], [3], []]
+}
+
+test "a value can't turn eager before all of its inputs" {
+  var graph = diamond()
+  graph.apply(Switch { value: 0, to: :eager })
+  graph.apply(Switch { value: 1, to: :eager })
+  expect graph.apply(Switch { value: 3, to: :eager }) fails Unsound { eager: 3, on_demand: 2 }
+  expect graph.modes == [:eager, :eager, :on_demand, :on_demand]
+}
+
+test "an input can't turn on demand while an eager value needs it" {
+  var graph = diamond()
+  graph.apply(Switch { value: 0, to: :eager })
+  graph.apply(Switch { value: 2, to: :eager })
+  expect graph.apply(Switch { value: 0, to: :on_demand }) fails Unsound { eager: 2, on_demand: 0 }
+  graph.apply(Switch { value: 2, to: :on_demand })
+  expect graph.apply(Switch { value: 0, to: :on_demand }) succeeds
+}
