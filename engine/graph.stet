@@ -1,7 +1,10 @@
 // The dependency graph and each value's mode. Values are numbered in the order that they're added,
 // and inputs have to be added first, so there are no cycles and the numbers are a dependency order.
 
-pub type Mode = eager | on_demand
+pub table Mode | other: Mode {
+  eager        | :on_demand
+  on_demand    | :eager
+}
 
 // Puts one value in a mode.
 pub data Switch { value: Size, to: Mode }

@@ -1,0 +1,92 @@
+// Puts switches in an order that's safe at every step.
+
+import ./graph { Graph, Mode, Switch, is_sound }
+
+// Returns the switches that put each of `values` in its other mode. Those to on demand come first,
+// dependents before inputs, and then those to eager, inputs before dependents. So whatever is eager
+// partway through is eager at the start or at the end too.
+pub fn switches_for(graph: Graph, values: [Size]) -> List<Switch> {
+  require every value in values { value < graph.size() }
+  proved require is_sound(graph.inputs, flipped(graph.modes, values))
+  claim is_safe_order(graph.inputs, graph.modes, result)
+  claim after(graph.modes, result) == flipped(graph.modes, values)
+  claim every switch in result {
+    values.has(switch.value) and switch.to != graph.modes[switch.value]
+  }
+
+  ascending = values.sorted()
+  var switches = List<Switch>()
+  for at, value in reverse ascending {
+    invariant is_safe_order(graph.inputs, graph.modes, switches)
+    invariant every switch in switches {
+      values.has(switch.value) and switch.to != graph.modes[switch.value]
+    }
+
+    invariant every other in 0..graph.size() {
+      after(graph.modes, switches)[other]
+        == if ascending[at..].has(other) { :on_demand } else { graph.modes[other] }
+    }
+
+    if graph.modes[value] == :eager { switches.push(Switch { value, to: :on_demand }) }
+  }
+
+  for at, value in ascending {
+    invariant is_safe_order(graph.inputs, graph.modes, switches)
+    invariant every switch in switches {
+      values.has(switch.value) and switch.to != graph.modes[switch.value]
+    }
+
+    invariant every other in 0..graph.size() {
+      after(graph.modes, switches)[other]
+        == if ascending[..at].has(other) {
+          graph.modes[other].other
+        } else if ascending.has(other) {
+          :on_demand
+        } else {
+          graph.modes[other]
+        }
+    }
+
+    if graph.modes[value] == :on_demand {
+      spec so_far = after(graph.modes, switches)
+      prove is_sound(graph.inputs, so_far)
+      prove every input in graph.inputs[value] { so_far[input] == :eager } by {
+        prove flipped(graph.modes, values)[value] == :eager
+        prove flipped(graph.modes, values)[input] == :eager
+        prove input < value
+        prove ascending.has(input) == values.has(input)
+        prove ascending[..at].has(input) == ascending.has(input)
+      }
+
+      prove is_sound(graph.inputs, so_far.with_item_at(value, :eager))
+      switches.push(Switch { value, to: :eager })
+    }
+  }
+
+  switches
+}
+
+// The modes once each of `values` is in its other mode.
+pub spec fn flipped(modes: [Mode], values: [Size]) -> List<Mode> {
+  claim result.size == modes.size
+  claim every value, mode in modes {
+    result[value] == if values.has(value) { mode.other } else { mode }
+  }
+
+  range_list(0, modes.size)
+    .map(value => if values.has(value) { modes[value].other } else { modes[value] })
+}
+
+// The modes once these switches have been made.
+pub spec fn after(modes: [Mode], switches: [Switch]) -> [Mode] {
+  claim result.size == modes.size
+
+  last = switches.last() else return modes
+  before = after(modes, switches[..switches.size - 1])
+  if last.value < before.size { before.with_item_at(last.value, last.to) } else { before }
+}
+
+// After each step, every input of an eager value is eager too.
+pub spec fn is_safe_order(inputs: [List<Size>], modes: [Mode], switches: [Switch]) -> Bool {
+  every done in 0..=switches.size { is_sound(inputs, after(modes, switches[..done])) }
+}
