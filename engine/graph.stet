@@ -12,13 +12,17 @@ pub data Switch { value: Size, to: Mode }
 // A switch that would leave an eager value with an on-demand input.
 pub data Unsound { eager: Size, on_demand: Size }
 
+// A switch that would take this value out of the mode that it's pinned to.
+pub data Pinned { value: Size }
+
 pub type Graph {
   pub readonly inputs: List<List<Size>> = [],
   pub readonly dependents: List<List<Size>> = [],
   pub readonly modes: List<Mode> = [],
+  pub readonly pins: List<Mode?> = [],
 }
   claim is_ordered(@inputs) and is_reverse(@inputs, @dependents)
-  claim is_sound(@inputs, @modes)
+  claim is_sound(@inputs, @modes) and keeps_pins(@pins, @modes)
 
 pub fn Graph.new() -> Graph {
   claim result.size() == 0
@@ -32,25 +36,27 @@ pub fn Graph.size(self) -> Size { @modes.size }
 pub fn Graph.add(edit self, take inputs: List<Size>) {
   require every input in inputs { input < @size() }
   claim @inputs == old @inputs + [old inputs]
-  claim @modes == old @modes + [:on_demand]
+  claim @modes == old @modes + [:on_demand] and @pins == old @pins + [none]
 
   value = @size()
   for input in inputs { @dependents[input].push(value) }
   @dependents.push([])
   @inputs.push(inputs)
   @modes.push(:on_demand)
+  @pins.push(none)
 }
 
-// Makes a switch, unless it would leave an eager value with an on-demand input.
-pub fn Graph.apply(edit self, switch: Switch) fails Unsound {
+// Makes a switch, unless it would break a pin or leave an eager value with an on-demand input.
+pub fn Graph.apply(edit self, switch: Switch) fails Pinned | Unsound {
   require switch.value < @size()
   spec wanted = (old @modes).with_item_at(switch.value, switch.to)
 
-  claim succeeds == is_sound(@inputs, wanted)
+  claim succeeds == @allows(wanted)
   claim @modes == if succeeds { wanted } else { old @modes }
-  claim @inputs == old @inputs
+  claim @inputs == old @inputs and @pins == old @pins
 
   value = switch.value
+  if @pins[value] == switch.to.other { fail Pinned { value } }
   match switch.to {
     :eager => for input in @inputs[value] {
       if @modes[input] == :on_demand { fail Unsound { eager: value, on_demand: input } }
@@ -61,6 +67,31 @@ pub fn Graph.apply(edit self, switch: Switch) fails Unsound {
   }
 
   @modes[value] = switch.to
+}
+
+// Pins a value to the mode that it's in.
+pub fn Graph.pin_in_place(edit self, value: Size) {
+  require value < @size()
+  claim @pins == (old @pins).with_item_at(value, some(@modes[value]))
+
+  @pins[value] = @modes[value]
+}
+
+pub fn Graph.unpin(edit self, value: Size) {
+  require value < @size()
+  claim @pins == (old @pins).with_item_at(value, none)
+
+  @pins[value] = none
+}
+
+// Whether the values could be in these modes.
+pub spec fn Graph.allows(self, modes: [Mode]) -> Bool {
+  is_sound(@inputs, modes) and keeps_pins(@pins, modes)
+}
+
+// Every pinned value is in the mode that it's pinned to.
+pub spec fn keeps_pins(pins: [Mode?], modes: [Mode]) -> Bool {
+  modes.size == pins.size and every value, pin in pins { pin is none or pin == modes[value] }
 }
 
 // Every input of an eager value is eager too.

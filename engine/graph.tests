@@ -30,3 +30,12 @@ test "an input can't turn on demand while an eager value needs it" {
   graph.apply(Switch { value: 2, to: :on_demand })
   expect graph.apply(Switch { value: 0, to: :on_demand }) succeeds
 }
+
+test "a pinned value can't be switched until it's unpinned" {
+  var graph = diamond()
+  graph.pin_in_place(0)
+  expect graph.apply(Switch { value: 0, to: :eager }) fails Pinned { value: 0 }
+  expect graph.apply(Switch { value: 0, to: :on_demand }) succeeds
+  graph.unpin(0)
+  expect graph.apply(Switch { value: 0, to: :eager }) succeeds
+}

@@ -3,7 +3,7 @@
 import random
 import ./graph { Graph, Mode, Switch }
 
-// A graph in which each pair of values may be joined, and some values are eager.
+// A graph in which each pair of values may be joined, and some are eager or pinned.
 pub fn random_graph(edit rng: random.Rng, size: Size) -> Graph {
   density = rng.float() * rng.float()
   var graph = Graph.new()
@@ -18,6 +18,8 @@ pub fn random_graph(edit rng: random.Rng, size: Size) -> Graph {
     if can_be_eager and rng.chance(0.6) {
       graph.apply(Switch { value, to: :eager }) catch _ { panic("its inputs are eager") }
     }
+
+    if rng.chance(0.1) { graph.pin_in_place(value) }
   }
 
   graph
@@ -34,6 +36,16 @@ pub fn sound_boundaries(graph: Graph) -> List<List<Mode>> {
     })
 
     if has_only_eager_inputs(graph, modes) { found.push(modes) }
+  }
+
+  found
+}
+
+// Those of them that keep every pin.
+pub fn allowed_boundaries(graph: Graph) -> List<List<Mode>> {
+  var found = sound_boundaries(graph)
+  for value, pin in graph.pins {
+    if pin is some(mode) { found.retain(modes => modes[value] == mode) }
   }
 
   found
