@@ -1,0 +1,66 @@
+// Rates and means in which a report counts half as much with each half-life that passes.
+
+pub type Period = Duration where it > 0s
+
+// A count of reports, as it stood at the time of the latest one.
+type Tally { weight: F64, latest: MonotonicTime }
+
+// Adds some reports, and returns the weight that they were given. One that arrives out of order is
+// faded by its own age, so the order makes no difference.
+fn Tally.add(edit self, count: F64, when: MonotonicTime, half_life: Period) -> ignorable F64 {
+  @weight = @weight_at(when, half_life)
+  @latest = max(@latest, when)
+  added = count * fade(@latest - when, half_life)
+  @weight += added
+  added
+}
+
+// A time before the latest report is taken as that report's, since tasks that read the clock and
+// then report may do so out of order.
+fn Tally.weight_at(self, now: MonotonicTime, half_life: Period) -> F64 {
+  if now <= @latest { @weight } else { @weight * fade(now - @latest, half_life) }
+}
+
+fn fade(age: Duration, half_life: Period) -> F64 {
+  (-age.float_seconds() / half_life.float_seconds()).exp2()
+}
+
+// How often something happens.
+pub type Rate { tally: Tally, watched_since: MonotonicTime }
+
+pub fn Rate.new(now: MonotonicTime) -> Rate {
+  Rate { tally: Tally { weight: 0.0, latest: now }, watched_since: now }
+}
+
+pub fn Rate.record(edit self, count: Size, when: MonotonicTime, half_life: Period) {
+  @tally.add(F64(count), when, half_life)
+  @watched_since = min(@watched_since, when)
+}
+
+// The faded count, divided by the time spent watching, which is faded in the same way. So a rate
+// that's new can be compared with one that's old. That time is taken to be at least `warm_up`, or
+// one event in the first microsecond would stand for a million a second.
+pub fn Rate.per_second(self, now: MonotonicTime, half_life: Period, warm_up: Period) -> F64 {
+  watched = max(max(now, @tally.latest) - @watched_since, warm_up)
+  mean_life = half_life.float_seconds() / F64(2).ln()
+  faded_seconds = -(-watched.float_seconds() / mean_life).expm1() * mean_life
+  @tally.weight_at(now, half_life) / faded_seconds
+}
+
+// How long something takes. Old samples give way to new ones, but not to the mere passing of time.
+pub type MeanTime { tally: Tally, mean_seconds: F64 }
+
+pub fn MeanTime.new() -> MeanTime {
+  MeanTime { tally: Tally { weight: 0.0, latest: MonotonicTime.distant_past() }, mean_seconds: 0.0 }
+}
+
+pub fn MeanTime.record(edit self, took: Duration, when: MonotonicTime, half_life: Period) {
+  added = @tally.add(1.0, when, half_life)
+  share = added / @tally.weight
+  @mean_seconds = @mean_seconds * (1.0 - share) + took.float_seconds() * share
+}
+
+// Returns none until there's a sample.
+pub fn MeanTime.seconds(self) -> F64? {
+  if @tally.weight > 0.0 { @mean_seconds } else { none }
+}
