@@ -1,0 +1,168 @@
+// Decides which values to switch, given what each mode would cost them.
+
+part lemmas/decide
+
+import ./cut { minimum_cut }
+import ./graph { Graph, Mode, Switch }
+import ./order { after, flipped, switches_for }
+import ./pins { is_allowed_order }
+import ./verify { gained, is_best, is_candidate, share }
+
+// The longest Duration, which is about 36,000 years. Arithmetic on Durations would silently stop
+// there, so amounts are plain microseconds until they're known to fit.
+const max_micros = 1 << 60
+
+pub type Micros = Int where 0 <= it <= max_micros
+
+// What a value would cost in each mode, and what it would cost to leave the one that it's in.
+pub data Price { eager: Micros, on_demand: Micros, switching: Micros }
+
+// The saving is before the switching cost is taken off.
+pub data Decision { switches: List<Switch>, saving: Micros, switching_cost: Micros }
+
+// The prices add up to more than a Duration can hold.
+pub data TooCostly {}
+
+// Returns the switches to the cheapest boundary, counting the cost of getting there. Pinned values
+// and those that are held stay as they are.
+pub fn decide(graph: Graph, is_held: [Bool], prices: [Price]) -> Decision fails TooCostly {
+  require is_held.size == graph.size(), prices.size == graph.size()
+  claim fails == (prices.sum(dearest) > max_micros)
+  claim if succeeds { is_allowed_order(graph, result.switches) }
+  claim if succeeds {
+    result.switches.is_empty() or result.saving > result.switching_cost
+  }
+
+  claim if succeeds {
+    is_cheapest(graph, is_held, prices, after(graph.modes, result.switches))
+  }
+
+  claim if succeeds {
+    result.saving
+        == running_cost(prices, graph.modes)
+          - running_cost(prices, after(graph.modes, result.switches))
+      and result.switching_cost
+        == switching_cost(prices, graph.modes, after(graph.modes, result.switches))
+  }
+
+  if prices.sum(dearest) > max_micros { fail TooCostly {} }
+  target = cheapest_modes(graph, is_held, prices)
+  var values = List<Size>(), saving = 0, switching = 0
+  for value, price in prices {
+    invariant every other: Size {
+      values.has(other) == (other < value and target[other] != graph.modes[other])
+    }
+
+    invariant values.size == switch_count(graph.modes[..value], target)
+    invariant saving
+      == running_cost(prices[..value], graph.modes) - running_cost(prices[..value], target)
+    invariant switching == switching_cost(prices[..value], graph.modes, target)
+
+    if target[value] == graph.modes[value] { continue }
+    values.push(value)
+    saving += price.of(graph.modes[value]) - price.of(target[value])
+    switching += price.switching
+  }
+
+  prove flipped(graph.modes, values) == target
+
+  // Staying put is one of the rivals, and it takes fewer switches, so it has to cost more.
+  prove is_option(graph, is_held, graph.modes)
+  prove is_no_worse(prices, graph.modes, target, graph.modes)
+  proof staying_is_free(prices, graph.modes)
+  prove values.is_empty() or saving > switching
+  Decision { switches: switches_for(graph, values), saving, switching_cost: switching }
+}
+
+fn cheapest_modes(graph: Graph, is_held: [Bool], prices: [Price]) -> List<Mode> {
+  require is_held.size == graph.size(), prices.size == graph.size()
+  claim is_cheapest(graph, is_held, prices, result)
+
+  is_fixed = List.filled_by(graph.size(), value => is_held[value] or graph.pins[value] is not none)
+  gains =
+    List.filled_by(graph.size(), value => gain(prices[value], graph.modes[value], prices.size + 1))
+  cut = minimum_cut(graph.inputs, with_anchors(gains, graph.modes, is_fixed))
+  if not is_best(graph, is_fixed, gains, cut) { panic("the search didn't find a minimum cut") }
+  prove every rival: List<Mode> {
+    if is_option(graph, is_held, rival) { is_no_worse(prices, graph.modes, cut.modes, rival) }
+  } by {
+    prove is_candidate(graph, is_fixed, rival)
+    more_gain_is_no_worse(prices, graph.modes, gains, cut.modes, rival)
+  }
+
+  cut.modes
+}
+
+// How much better off a value is when it's eager. A switch counts one extra unit against itself,
+// so a tie leaves things alone. A microsecond is `scale` units, which is more than all those add up
+// to.
+fn gain(price: Price, mode: Mode, scale: Int) -> i128 {
+  barrier = i128(price.switching) * scale + 1
+  (i128(price.on_demand) - price.eager) * scale + if mode == :eager { barrier } else { -barrier }
+}
+
+// Gives each fixed value more to lose by switching than all the values together could gain.
+fn with_anchors(gains: [i128], modes: [Mode], is_fixed: [Bool]) -> List<i128> {
+  anchor = gains.sum(each => each.abs()) + 1
+  List.filled_by(gains.size, value => {
+    if not is_fixed[value] {
+      gains[value]
+    } else if modes[value] == :eager {
+      anchor
+    } else {
+      -anchor
+    }
+  })
+}
+
+fn Price.of(self, mode: Mode) -> Micros {
+  match mode {
+    :eager => @eager
+    :on_demand => @on_demand
+  }
+}
+
+fn dearest(price: Price) -> i128 { i128(max(price.eager, price.on_demand)) + price.switching }
+
+// The modes are sound, keep every pin, and leave the held values as they are.
+pub spec fn is_option(graph: Graph, is_held: [Bool], modes: [Mode]) -> Bool {
+  graph.allows(modes)
+    and is_held.size == modes.size
+    and every value in 0..modes.size { not is_held[value] or modes[value] == graph.modes[value] }
+}
+
+pub spec fn is_cheapest(graph: Graph, is_held: [Bool], prices: [Price], modes: [Mode]) -> Bool {
+  is_option(graph, is_held, modes) and every rival: List<Mode> {
+    if is_option(graph, is_held, rival) { is_no_worse(prices, graph.modes, modes, rival) }
+  }
+}
+
+// Switching to `modes` and staying there costs less than doing so with `rival`, or else costs the
+// same and takes no more switches.
+pub spec fn is_no_worse(prices: [Price], from: [Mode], modes: [Mode], rival: [Mode]) -> Bool {
+  ours = running_cost(prices, modes) + switching_cost(prices, from, modes)
+  theirs = running_cost(prices, rival) + switching_cost(prices, from, rival)
+  ours < theirs or (ours == theirs and switch_count(from, modes) <= switch_count(from, rival))
+}
+
+pub spec fn running_cost(prices: [Price], modes: [Mode]) -> Int {
+  price = prices.last() else return 0
+  value = prices.size - 1
+  running_cost(prices[..value], modes)
+    + if modes.get(value) == :eager { price.eager } else { price.on_demand }
+}
+
+pub spec fn switching_cost(prices: [Price], from: [Mode], to: [Mode]) -> Int {
+  price = prices.last() else return 0
+  value = prices.size - 1
+  switching_cost(prices[..value], from, to)
+    + if from.get(value) == to.get(value) { 0 } else { price.switching }
+}
+
+pub spec fn switch_count(from: [Mode], to: [Mode]) -> Int {
+  claim 0 <= result <= from.size
+
+  mode = from.last() else return 0
+  value = from.size - 1
+  switch_count(from[..value], to) + if to.get(value) == mode { 0 } else { 1 }
+}

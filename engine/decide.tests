@@ -1,0 +1,85 @@
+import random
+import ./samples
+
+// The switches for one value with no inputs, which starts on demand.
+fn switches_of_one(eager: Micros, on_demand: Micros, switching: Micros) -> Size {
+  var graph = Graph.new()
+  graph.add([])
+  decision = decide(graph, [false], [Price { eager, on_demand, switching }]) catch _ {
+    panic("the prices fit")
+  }
+
+  decision.switches.size
+}
+
+test switches_of_one {
+  10, 30, 19                    => 1
+  10, 30, 20                    => 0
+  0, 0, 0                       => 0
+  0, 1, 0                       => 1
+  max_micros - 1, max_micros, 0 => 1
+}
+
+test "a switch that only breaks even doesn't ride along with one that pays" {
+  var graph = Graph.new()
+  graph.add([])
+  graph.add([])
+  prices = [
+    Price { eager: 0, on_demand: 5, switching: 5 },
+    Price { eager: 0, on_demand: 99, switching: 5 },
+  ]
+  expect decide(graph, [false, false], prices)
+    == Decision { switches: [Switch { value: 1, to: :eager }], saving: 99, switching_cost: 5 }
+}
+
+test "prices that a Duration couldn't hold are refused" {
+  var graph = Graph.new()
+  graph.add([])
+  expect decide(
+    graph,
+    [false],
+    [Price { eager: max_micros, on_demand: 0, switching: 1 }],
+  ) fails TooCostly {}
+}
+
+// The running cost, the switching cost and the number of switches.
+fn costs(prices: [Price], from: [Mode], to: [Mode]) -> (Int, Int, Int) {
+  var running = 0, switching = 0, count = 0
+  for value, price in prices {
+    running += if to[value] == :eager { price.eager } else { price.on_demand }
+    if to[value] != from[value] {
+      switching += price.switching
+      count += 1
+    }
+  }
+
+  (running, switching, count)
+}
+
+// The prices are small, so that ties are common.
+test "it agrees with trying every boundary" (seed: Int) {
+  var rng = random.new(seed)
+  graph = samples.random_graph(edit rng, 8)
+  is_held = List.filled_by(8, _ => rng.chance(0.1))
+  prices = List.filled_by(8, _ => Price {
+    eager: rng.below(9),
+    on_demand: rng.below(9),
+    switching: rng.below(3),
+  })
+
+  var options = samples.allowed_boundaries(graph)
+  for value, mode in graph.modes {
+    if is_held[value] { options.retain(modes => modes[value] == mode) }
+  }
+
+  decision = decide(graph, is_held, prices)
+  chosen = samples.follow(graph, decision.switches)
+  (running, switching, count) = costs(prices, graph.modes, chosen)
+  expect options.has(chosen)
+  expect decision.saving == costs(prices, graph.modes, graph.modes).0 - running
+  expect decision.switching_cost == switching
+  for rival in options {
+    (its_running, its_switching, its_count) = costs(prices, graph.modes, rival)
+    expect (running + switching, count) <= (its_running + its_switching, its_count)
+  }
+}
