@@ -10,7 +10,7 @@ import ./verify { gained, is_best, is_candidate, share }
 
 // The longest Duration, which is about 36,000 years. Arithmetic on Durations would silently stop
 // there, so amounts are plain microseconds until they're known to fit.
-const max_micros = 1 << 60
+pub const max_micros = 1 << 60
 
 pub type Micros = Int where 0 <= it <= max_micros
 

@@ -1,0 +1,98 @@
+// Turns what has been reported into a price for each mode of each value.
+//
+// A value's prices don't depend on the modes of the others, which is what lets a minimum cut add
+// them up. If it's eager then so is all that it depends on, so every write up there reaches it. If
+// it's on demand then so is all that depends on it, so every read down there reaches it.
+
+import ./decide { Micros, Price, TooCostly, max_micros }
+import ./fading { MeanTime, Period, Rate }
+import ./graph { Graph, Mode }
+import ./spread
+
+pub type Cost = Duration where it >= 0s
+pub type Weight = F64 where it.is_finite() and it >= 0.0
+
+pub data Settings {
+  // The age at which a report counts half as much as a new one.
+  half_life: Period = 10m,
+  // How far ahead savings are counted. A change has to pay for itself within this time.
+  horizon: Period = 10m,
+  // How long a new value is watched before a plan may switch it.
+  warm_up: Period = 1m,
+  // What a second of computing costs while a reader waits, if one in the background costs 1.
+  wait_weight: Weight = 1.0,
+  // Whether an on-demand value keeps its result until an input changes, as in a build tool.
+  keeps_results: Bool = false,
+}
+
+// What's known about one value. A source takes no time, and a derived value is never written.
+pub data Usage {
+  added: MonotonicTime,
+  reads: Rate,
+  writes: Rate,
+  computes: MeanTime,
+  updates: MeanTime,
+  compute_guess: Cost,
+  switch_overhead: Cost,
+}
+
+pub fn Usage.new(now: MonotonicTime, compute_guess: Cost, switch_overhead: Cost) -> Usage {
+  Usage {
+    added: now,
+    reads: Rate.new(now),
+    writes: Rate.new(now),
+    computes: MeanTime.new(),
+    updates: MeanTime.new(),
+    compute_guess,
+    switch_overhead,
+  }
+}
+
+// How many times a second a value is needed by a read, and changed by a write.
+pub data Traffic { reads: F64, changes: F64 }
+
+pub fn traffic(
+  graph: Graph,
+  usages: [Usage],
+  settings: Settings,
+  now: MonotonicTime,
+) -> List<Traffic> {
+  reads = spread.to_inputs(
+    graph,
+    usages.map(usage => usage.reads.per_second(now, settings.half_life, settings.warm_up)),
+  )
+  changes = spread.to_dependents(
+    graph,
+    usages.map(usage => usage.writes.per_second(now, settings.half_life, settings.warm_up)),
+  )
+  List.filled_by(graph.size(), value => Traffic { reads: reads[value], changes: changes[value] })
+}
+
+pub fn price(usage: Usage, traffic: Traffic, mode: Mode, settings: Settings) -> Price
+    fails TooCostly {
+  compute = usage.computes.seconds() else usage.compute_guess.float_seconds()
+  update = usage.updates.seconds() else compute
+  horizon = settings.horizon.float_seconds()
+
+  // A value has to be computed once before it can be kept fresh.
+  first_compute = if mode == :on_demand { compute } else { 0.0 }
+  Price {
+    eager: to_micros(traffic.changes * horizon * update),
+    on_demand: to_micros(
+      computes_on_demand(traffic, settings) * horizon * compute * settings.wait_weight
+    ),
+    switching: to_micros(usage.switch_overhead.float_seconds() + first_compute),
+  }
+}
+
+// How many times a second an on-demand value is computed. If it keeps its result, that's only on a
+// read that comes straight after a change, and the two are taken to arrive independently.
+fn computes_on_demand(traffic: Traffic, settings: Settings) -> F64 {
+  if not settings.keeps_results { return traffic.reads }
+  if traffic.changes == 0.0 { return 0.0 }
+  traffic.reads * (traffic.changes / (traffic.reads + traffic.changes))
+}
+
+fn to_micros(seconds: F64) -> Micros fails TooCostly {
+  (seconds * 1e6).round().to_int(0, max_micros) else fail TooCostly {}
+}
