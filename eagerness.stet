@@ -3,23 +3,54 @@
 
 pub module
 
+import ./engine/decide { Price }
 import ./engine/graph { Graph, Pinned, Switch, Unsound }
 import ./engine/order { after }
 import ./engine/pins { is_allowed_order }
+import ./engine/pricing { Traffic, Usage }
+import ./engine/fading
 
 // An `:eager` value is updated whenever an input changes, and an `:on_demand` one when it's read.
 pub type Mode = graph.Mode
 
+pub type Settings = pricing.Settings
+
+// A Duration that's more than zero.
+pub type Period = fading.Period
+
+// A number that's finite and isn't negative.
+pub type Weight = pricing.Weight
+
+// A Duration that isn't negative.
+pub type Cost = pricing.Cost
+
 // Puts one value in a mode.
 pub data Step { name: Text, to: Mode }
+
+// What's predicted for one derived value.
+pub data Estimate {
+  name: Text,
+  mode: Mode,
+  // Its own reads, and those of all that depend on it.
+  reads_per_second: F64,
+  // The writes to all the sources that it depends on.
+  changes_per_second: F64,
+  // What each mode would cost over the horizon.
+  eager_price: Duration,
+  on_demand_price: Duration,
+  // What it would cost to leave the mode that it's in.
+  switching_cost: Duration,
+}
 
 // A call that fails has changed nothing.
 pub type Problem =
   | unknown_name(Text)
   | name_in_use(Text)
   | not_derived(Text)
+  | not_a_source(Text)
   | pinned(Text, Mode)
   | needs_eager_input(Text, Text)
+  | too_costly
 
 Problem is Shown {
   fn text(self) -> Text {
@@ -27,9 +58,11 @@ Problem is Shown {
       :unknown_name(name) => "no value named {name} has been added"
       :name_in_use(name) => "there's already a value named {name}"
       :not_derived(name) => "{name} is a source, and not a derived value"
+      :not_a_source(name) => "{name} is a derived value, so it can't be written"
       :pinned(name, mode) => "{name} is pinned to {mode.name}"
       :needs_eager_input(name, input) =>
         "{name} can't be eager while its input {input} is on demand"
+      :too_costly => "the predicted costs are more than a Duration can hold"
     }
   }
 }
@@ -40,24 +73,27 @@ pub type Planner {
   names: List<Text>,
   numbers: Map<Text, Size>,
   is_source: List<Bool>,
+  usages: List<Usage>,
+  pub readonly settings: Settings,
 }
   claim @names.size == @graph.size() and @is_source.size == @graph.size()
+  claim @usages.size == @graph.size()
   claim every value, name in @names { @numbers.get(name) == value }
   claim every name, value in @numbers { value < @names.size and @names[value] == name }
 
   // A source is always fresh, so it counts as a value that's pinned to eager.
   claim every value, is_source in @is_source { not is_source or @graph.pins[value] == :eager }
 
-pub fn Planner.new() -> Planner {
-  Planner { graph: Graph.new(), names: [], numbers: Map(), is_source: [] }
+pub fn Planner.new(settings: Settings = Settings {}) -> Planner {
+  Planner { graph: Graph.new(), names: [], numbers: Map(), is_source: [], usages: [], settings }
 }
 
 // Adds a value that's written and not computed, such as a table or a source file.
-pub fn Planner.add_source(edit self, name: Str) fails Problem {
+pub fn Planner.add_source(edit self, name: Str, now: MonotonicTime) fails Problem {
   claim @keeps_modes_and_pins_of(old self)
   claim if fails { identical(self, old self) }
 
-  value = @add(name, [])
+  value = @add(name, [], Usage.new(now, 0s, 0s))
   @graph.apply(Switch { value, to: :eager }) catch _ {
     panic("a new value with no inputs can be eager")
   }
@@ -67,27 +103,90 @@ pub fn Planner.add_source(edit self, name: Str) fails Problem {
 }
 
 // Adds a value that's computed from others, which have to be added first. It starts on demand.
-pub fn Planner.add_derived(edit self, name: Str, inputs: [Str]) fails Problem {
+// `compute_time` is a guess, which the first `record_compute` replaces. `switch_overhead` is what
+// any switch of it costs, apart from the computation that starts it off when it turns eager.
+pub fn Planner.add_derived(
+  edit self,
+  name: Str,
+  inputs: [Str],
+  now: MonotonicTime,
+  compute_time: Cost,
+  switch_overhead: Cost = 0s,
+) fails Problem {
   claim @keeps_modes_and_pins_of(old self)
   claim if fails { identical(self, old self) }
 
   var numbers = List<Size>()
   for input in inputs { numbers.push(@number(input)) }
-  _ = @add(name, numbers)
+  _ = @add(name, numbers, Usage.new(now, compute_time, switch_overhead))
 }
 
-fn Planner.add(edit self, name: Str, take inputs: List<Size>) -> Size fails Problem {
+fn Planner.add(edit self, name: Str, take inputs: List<Size>, usage: Usage) -> Size fails Problem {
   if @numbers.has(name) { fail :name_in_use(name) }
   value = @graph.size()
   @graph.add(inputs)
   @names.push(name)
   @numbers[name] = value
   @is_source.push(false)
+  @usages.push(usage)
   value
 }
 
 // Returns none if there's no such value. A source is always eager.
 pub fn Planner.mode(self, name: Str) -> Mode? { @graph.modes[try @numbers.get(name)] }
+
+// Reports reads from outside the graph. Leave out those that one value makes of its inputs.
+pub fn Planner.record_read(edit self, name: Str, when: MonotonicTime, count: Size = 1)
+    fails Problem {
+  claim @graph == old @graph
+
+  @usages[@number(name)].reads.record(count, when, @settings.half_life)
+}
+
+// Reports writes to a source.
+pub fn Planner.record_write(edit self, name: Str, when: MonotonicTime, count: Size = 1)
+    fails Problem {
+  claim @graph == old @graph
+
+  value = @number(name)
+  if not @is_source[value] { fail :not_a_source(name) }
+  @usages[value].writes.record(count, when, @settings.half_life)
+}
+
+// Reports how long it took to compute a value from its inputs, not counting the time for those.
+pub fn Planner.record_compute(edit self, name: Str, when: MonotonicTime, took: Cost) fails Problem {
+  claim @graph == old @graph
+
+  @usages[@derived_number(name)].computes.record(took, when, @settings.half_life)
+}
+
+// Reports how long it took to bring an eager value up to date after a write. This is only needed if
+// that differs from computing it, as when one post is added to a feed.
+pub fn Planner.record_update(edit self, name: Str, when: MonotonicTime, took: Cost) fails Problem {
+  claim @graph == old @graph
+
+  @usages[@derived_number(name)].updates.record(took, when, @settings.half_life)
+}
+
+// Returns the rates and prices of the derived values, in the order that they were added.
+pub fn Planner.estimates(self, now: MonotonicTime) -> List<Estimate> fails Problem {
+  var estimates = List<Estimate>()
+  for value, traffic in pricing.traffic(@graph, @usages, @settings, now) {
+    if @is_source[value] { continue }
+    price = @price(value, traffic)
+    estimates.push(Estimate {
+      name: @names[value],
+      mode: @graph.modes[value],
+      reads_per_second: traffic.reads,
+      changes_per_second: traffic.changes,
+      eager_price: price.eager * 1us,
+      on_demand_price: price.on_demand * 1us,
+      switching_cost: price.switching * 1us,
+    })
+  }
+
+  estimates
+}
 
 // Records that a step is taken. It's refused if it would break a pin or leave an eager value with
 // an on-demand input, as a step of an outdated plan might. So call this before you switch the real
@@ -157,6 +256,12 @@ pub fn Planner.unpin(edit self, name: Str) fails Problem {
   claim @graph.modes == old @graph.modes
 
   @graph.unpin(@derived_number(name))
+}
+
+fn Planner.price(self, value: Size, traffic: Traffic) -> Price fails Problem {
+  pricing.price(@usages[value], traffic, @graph.modes[value], @settings) catch _ {
+    fail :too_costly
+  }
 }
 
 fn Planner.number(self, name: Str) -> Size fails Problem {

@@ -4,9 +4,9 @@ import eagerness { Planner, Problem, Step }
 
 fn chain() -> Planner fails Problem {
   var planner = Planner.new()
-  planner.add_source("posts")
-  planner.add_derived("ranked", ["posts"])
-  planner.add_derived("feed", ["ranked"])
+  planner.add_source("posts", Clock.monotonic())
+  planner.add_derived("ranked", ["posts"], Clock.monotonic(), 1ms)
+  planner.add_derived("feed", ["ranked"], Clock.monotonic(), 1ms)
   planner
 }
 
@@ -21,15 +21,17 @@ test "a source is always eager, and a derived value starts on demand" {
 
 test "a name is used once, and inputs come first, so there can't be a cycle" {
   var planner = chain()
-  expect planner.add_source("feed") fails :name_in_use("feed")
-  expect planner.add_derived("posts", []) fails :name_in_use("posts")
-  expect planner.add_derived("loop", ["feed", "loop"]) fails :unknown_name("loop")
+  expect planner.add_source("feed", Clock.monotonic()) fails :name_in_use("feed")
+  expect planner.add_derived("posts", [], Clock.monotonic(), 1ms) fails :name_in_use("posts")
+  expect planner.add_derived("loop", ["feed", "loop"], Clock.monotonic(), 1ms) fails :unknown_name(
+    "loop"
+  )
   expect planner.mode("loop") is none
 }
 
 test "an input may be listed twice" {
   var planner = chain()
-  planner.add_derived("digest", ["ranked", "ranked"])
+  planner.add_derived("digest", ["ranked", "ranked"], Clock.monotonic(), 1ms)
   expect planner.pin("digest", :eager).map(step => step.name) == ["ranked", "digest"]
 }
 
@@ -65,6 +67,8 @@ test message {
   :unknown_name("feed")                => "no value named feed has been added"
   :name_in_use("feed")                 => "there's already a value named feed"
   :not_derived("posts")                => "posts is a source, and not a derived value"
+  :not_a_source("feed")                => "feed is a derived value, so it can't be written"
+  :too_costly                          => "the predicted costs are more than a Duration can hold"
   :pinned("feed", :eager)              => "feed is pinned to eager"
   :needs_eager_input("feed", "ranked") => "feed can't be eager while its input ranked is on demand"
 }

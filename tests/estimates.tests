@@ -1,0 +1,54 @@
+// Reporting traffic, and the rates and prices that come of it.
+
+import eagerness { Planner, Problem, Settings }
+
+// Nothing fades noticeably in these tests, so a rate is a count divided by the time.
+const steady = Settings { half_life: 1_000_000h, horizon: 1_000s }
+
+// The page needs both lists, which both need the posts.
+fn diamond(now: MonotonicTime) -> Planner fails Problem {
+  var planner = Planner.new(steady)
+  planner.add_source("posts", now)
+  planner.add_source("likes", now)
+  planner.add_derived("newest", ["posts"], now, compute_time: 2ms)
+  planner.add_derived("best", ["posts", "likes"], now, compute_time: 5ms, switch_overhead: 1s)
+  planner.add_derived("page", ["newest", "best"], now, compute_time: 1ms)
+  planner
+}
+
+test "writes are carried to dependents and reads to inputs, once each" {
+  start = Clock.monotonic()
+  now = start + 100s
+  var planner = diamond(start)
+  planner.record_write("posts", now, count: 100)
+  planner.record_write("likes", now, count: 2_000)
+  planner.record_read("page", now, count: 400)
+  planner.record_read("best", now, count: 300)
+  planner.record_read("posts", now, count: 9_999)
+  rates = planner.estimates(now).map(
+    each => "{each.name} {each.reads_per_second.to_fixed(3)} {each.changes_per_second.to_fixed(3)}"
+  )
+  expect rates == ["newest 4.000 1.000", "best 7.000 21.000", "page 4.000 21.000"]
+}
+
+test "prices follow the times that are reported" {
+  start = Clock.monotonic()
+  now = start + 100s
+  var planner = diamond(start)
+  planner.record_write("likes", now)
+  planner.record_read("page", now, count: 3)
+  planner.record_compute("best", now, took: 10ms)
+  planner.record_compute("best", now, took: 30ms)
+  planner.record_update("best", now, took: 1ms)
+  best = planner.estimates(now)[1]
+  expect (best.eager_price, best.on_demand_price, best.switching_cost) == (10ms, 600ms, 1_020ms)
+}
+
+test "a report about the wrong kind of value, or an unknown one, is refused" {
+  now = Clock.monotonic()
+  var planner = diamond(now)
+  expect planner.record_read("pgae", now) fails :unknown_name("pgae")
+  expect planner.record_write("page", now) fails :not_a_source("page")
+  expect planner.record_compute("posts", now, 1ms) fails :not_derived("posts")
+  expect planner.record_update("posts", now, 1ms) fails :not_derived("posts")
+}
