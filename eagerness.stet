@@ -3,7 +3,7 @@
 
 pub module
 
-import ./engine/decide { Price }
+import ./engine/decide { Price, is_cheapest, running_cost, switching_cost }
 import ./engine/graph { Graph, Pinned, Switch, Unsound }
 import ./engine/order { after }
 import ./engine/pins { is_allowed_order }
@@ -26,6 +26,14 @@ pub type Cost = pricing.Cost
 
 // Puts one value in a mode.
 pub data Step { name: Text, to: Mode }
+
+// A change of modes, whose steps have to be taken in order. If none is worth making, it's empty.
+pub data Plan {
+  steps: List<Step>,
+  // How much less the graph would cost over the horizon, before the switching cost is taken off.
+  saving: Duration,
+  switching_cost: Duration,
+}
 
 // What's predicted for one derived value.
 pub data Estimate {
@@ -188,6 +196,29 @@ pub fn Planner.estimates(self, now: MonotonicTime) -> List<Estimate> fails Probl
   estimates
 }
 
+// Proposes the change that saves the most, after what it costs to make. Nothing is switched until
+// you `apply` its steps. One step may lose, if it lets another gain more.
+pub fn Planner.plan(self, now: MonotonicTime) -> Plan fails Problem {
+  claim if succeeds { @can_take(result.steps) }
+  claim if succeeds {
+    result.steps.is_empty() or result.saving > result.switching_cost
+  }
+
+  claim if succeeds {
+    @prices(now) returns prices and @is_best(result, prices, now)
+  }
+
+  decision = decide.decide(@graph, @warming_up(now), @prices(now)) catch decide.TooCostly(_) {
+    fail :too_costly
+  }
+
+  Plan {
+    steps: @steps(decision.switches),
+    saving: decision.saving * 1us,
+    switching_cost: decision.switching_cost * 1us,
+  }
+}
+
 // Records that a step is taken. It's refused if it would break a pin or leave an eager value with
 // an on-demand input, as a step of an outdated plan might. So call this before you switch the real
 // value.
@@ -258,6 +289,20 @@ pub fn Planner.unpin(edit self, name: Str) fails Problem {
   @graph.unpin(@derived_number(name))
 }
 
+// Says which values are too new for their rates to be trusted.
+fn Planner.warming_up(self, now: MonotonicTime) -> List<Bool> {
+  @usages.map(usage => now - usage.added < @settings.warm_up)
+}
+
+fn Planner.prices(self, now: MonotonicTime) -> List<Price> fails Problem {
+  var prices = List<Price>()
+  for value, traffic in pricing.traffic(@graph, @usages, @settings, now) {
+    prices.push(@price(value, traffic))
+  }
+
+  prices
+}
+
 fn Planner.price(self, value: Size, traffic: Traffic) -> Price fails Problem {
   pricing.price(@usages[value], traffic, @graph.modes[value], @settings) catch _ {
     fail :too_costly
@@ -291,6 +336,14 @@ spec fn Planner.switches(self, steps: [Step]) -> List<Switch> {
 // No step is of a pinned value, and after each one, every input of an eager value is eager too.
 spec fn Planner.can_take(self, steps: [Step]) -> Bool {
   (every step in steps { @numbers.has(step.name) }) and is_allowed_order(@graph, @switches(steps))
+}
+
+// The plan leads to the cheapest boundary at these prices, and says what it saves and costs.
+spec fn Planner.is_best(self, plan: Plan, prices: [Price], now: MonotonicTime) -> Bool {
+  modes = after(@graph.modes, @switches(plan.steps))
+  is_cheapest(@graph, @warming_up(now), prices, modes)
+    and plan.saving.micros() == running_cost(prices, @graph.modes) - running_cost(prices, modes)
+    and plan.switching_cost.micros() == switching_cost(prices, @graph.modes, modes)
 }
 
 spec fn Planner.is_derived(self, name: Str) -> Bool {
