@@ -1,0 +1,63 @@
+// Plans for graphs of 100,000 values in several shapes, with traffic on all of them.
+
+import eagerness { Planner }
+import random
+
+const size = 100_000
+
+type Shape = feeds | tangle | layers | chain | hub
+
+// A value with no inputs is a source.
+fn inputs(shape: Shape, value: Size, edit rng: random.Rng) -> List<Int> {
+  match shape {
+    :feeds => if value < size / 2 { [] } else { List.filled_by(6, _ => rng.below(size / 2)) }
+    :tangle => if value < size / 10 { [] } else { List.filled_by(3, _ => rng.below(value)) }
+    :layers => if value < 1_000 {
+      []
+    } else {
+      List.filled_by(3, _ => value.round_down(1_000) - 1 - rng.below(1_000))
+    }
+    :chain => if value == 0 { [] } else { [value - 1] }
+    :hub => if value == 0 {
+      []
+    } else if value < size - 1 {
+      [0]
+    } else {
+      List.filled_by(value, at => at)
+    }
+  }
+}
+
+fn busy_planner(shape: Shape, start: MonotonicTime, now: MonotonicTime) -> Planner {
+  var planner = Planner.new(), rng = random.new(1)
+  for value in 0..size {
+    name = "value {value}"
+    names = inputs(shape, value, edit rng).map(input => "value {input}")
+    if names.is_empty() {
+      planner.add_source(name, start)
+      planner.record_write(name, now, if shape is :chain | :hub { size } else { rng.below(20) })
+    } else {
+      planner.add_derived(name, names, start, rng.below(9_000) * 1us, 1ms)
+      planner.record_update(name, now, rng.below(9_000) * 1us)
+      planner.record_read(name, now, rng.below(if shape is :chain { 5 } else { 200 }))
+    }
+  }
+
+  planner
+}
+
+fn main() {
+  for shape in Shape.all {
+    start = Clock.monotonic()
+    now = start + 10m
+    var planner = busy_planner(shape, start, now)
+    built = Clock.monotonic()
+    plan = planner.plan(now)
+    Console.print(
+      "{shape.name}: built in {built - start}, {plan.steps.size} steps in {Clock.monotonic() - built}"
+    )
+    if plan.saving <= plan.switching_cost { panic("this traffic calls for a change") }
+    for step in plan.steps { planner.apply(step) }
+    if not planner.plan(now).steps.is_empty() { panic("the plan left a saving behind") }
+  }
+}
