@@ -4,11 +4,11 @@
 pub module
 
 import ./engine/decide { Price, is_cheapest, running_cost, switching_cost }
+import ./engine/fading
 import ./engine/graph { Graph, Pinned, Switch, Unsound }
 import ./engine/order { after }
 import ./engine/pins { is_allowed_order }
 import ./engine/pricing { Traffic, Usage }
-import ./engine/fading
 
 // An `:eager` value is updated whenever an input changes, and an `:on_demand` one when it's read.
 pub type Mode = graph.Mode
@@ -99,7 +99,12 @@ pub fn Planner.new(settings: Settings = Settings {}) -> Planner {
 // Adds a value that's written and not computed, such as a table or a source file.
 pub fn Planner.add_source(edit self, name: Str, now: MonotonicTime) fails Problem {
   claim @keeps_modes_and_pins_of(old self)
-  claim if fails { identical(self, old self) }
+  claim fails == (old @numbers).has(name)
+  claim if succeeds {
+    @has_added(old self, name, []) and @is_source.last() == true
+  } else {
+    identical(self, old self)
+  }
 
   value = @add(name, [], Usage.new(now, 0s, 0s))
   @graph.apply(Switch { value, to: :eager }) catch _ {
@@ -122,10 +127,22 @@ pub fn Planner.add_derived(
   switch_overhead: Cost = 0s,
 ) fails Problem {
   claim @keeps_modes_and_pins_of(old self)
-  claim if fails { identical(self, old self) }
+  claim succeeds
+    == (not (old @numbers).has(name) and every input in inputs { (old @numbers).has(input) })
+  claim if succeeds {
+    @has_added(old self, name, inputs) and @is_derived(name)
+  } else {
+    identical(self, old self)
+  }
 
   var numbers = List<Size>()
-  for input in inputs { numbers.push(@number(input)) }
+  for at, input in inputs {
+    invariant numbers.size == at
+      and every done in 0..at { @numbers.get(inputs[done]) == numbers[done] }
+
+    numbers.push(@number(input))
+  }
+
   _ = @add(name, numbers, Usage.new(now, compute_time, switch_overhead))
 }
 
@@ -244,7 +261,10 @@ pub fn Planner.apply(edit self, step: Step) fails Problem {
 
 // Returns the steps that would put a value in a mode, whatever they cost, without taking them.
 pub fn Planner.steps_to(self, name: Str, mode: Mode) -> List<Step> fails Problem {
-  claim if succeeds { @can_take(result) } else { not @can_be(name, mode) }
+  claim if fails { not @can_be(name, mode) }
+  claim if succeeds {
+    @can_take(result) and after(@graph.modes, @switches(result))[@numbers[name]] == mode
+  }
 
   value = @derived_number(name)
   switches = pins.switches_to(@graph, value, mode) catch e {
@@ -354,6 +374,16 @@ spec fn Planner.is_derived(self, name: Str) -> Bool {
 spec fn Planner.can_be(self, name: Str, mode: Mode) -> Bool {
   @is_derived(name)
     and any modes: List<Mode> { @graph.allows(modes) and modes.get(@numbers[name]) == mode }
+}
+
+// The graph has one more value, with this name and exactly these inputs.
+spec fn Planner.has_added(self, before: Planner, name: Str, inputs: [Str]) -> Bool {
+  added = @graph.inputs.last() else return false
+  @names.size == before.names.size + 1
+    and @numbers.get(name) == before.names.size
+    and before.graph.inputs.is_prefix_of(@graph.inputs)
+    and added.size == inputs.size
+    and every at, input in inputs { before.numbers.get(input) == added[at] }
 }
 
 spec fn Planner.keeps_modes_and_pins_of(self, before: Planner) -> Bool {
