@@ -17,3 +17,18 @@
 4. I'm never asked to make a change unless its predicted saving exceeds its switching cost.
 5. No other boundary that keeps these rules is cheaper than the one I'm given, switching included.
 6. A read or a write counts once for each value that it reaches, however many paths lead there.
+
+## Other rules that a user would notice
+- Values can be added at any time, but can't be removed or given other inputs. A new Planner starts
+  its measurements over.
+- A value that's pinned has to be unpinned before it's pinned to the other mode.
+- A source can't be switched, pinned or unpinned. Reading one is allowed, and costs nothing.
+- Writes to two sources are two changes, even if the user's system handles them in one batch.
+- Reports may arrive out of order. Asking about a time before a rate's latest report gives the rate
+  as of that report.
+- A rate is measured over at least the warm-up, so a value's first few events aren't blown up.
+- A computing time gives way to newer samples, and stays as it is while there are none.
+- A value that's warming up also holds the values that it would have to switch with.
+- Applying a step to the mode that a value is already in does nothing.
+- Prices are rounded to whole microseconds over the horizon. If they come to more than a Duration
+  holds (about 36,000 years), the plan fails with `too_costly`.

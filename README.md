@@ -1,2 +1,92 @@
 # eagerness
-Decides which derived values in a dependency graph to keep fresh and which to compute when asked.
+Decides which derived values in a dependency graph to keep fresh (*eager*) and which to compute when
+asked (*on demand*). You describe the graph, and report reads, writes and computing times. It prices
+both modes of every value, finds the cheapest boundary by a minimum cut, and returns the steps to get
+there if they pay for themselves. It only advises: it holds none of your data and reads no clock.
+
+Add it to a Stet project with `stet add PATH/TO/THIS/FOLDER local/eagerness`.
+
+```stet
+import local/eagerness { Planner }
+
+fn main() {
+  start = Clock.monotonic()
+  var planner = Planner.new()
+  planner.add_source("posts", start)
+  planner.add_derived("ranked", ["posts"], start, compute_time: 10ms, switch_overhead: 1s)
+  planner.add_derived("feed", ["ranked"], start, compute_time: 2ms, switch_overhead: 1s)
+
+  // Report things as they happen, or in batches. Here we pretend that a minute has passed.
+  now = start + 1m
+  planner.record_write("posts", now, count: 30)
+  planner.record_read("feed", now, count: 600)
+  planner.record_compute("ranked", now, took: 12ms)
+
+  // Ask for a plan every so often. It's usually empty.
+  for step in planner.plan(now).steps {
+    planner.apply(step)  // This comes first, since it refuses a step that's no longer safe.
+    Console.print("make {step.name} {step.to.name}")  // Switch the real value here.
+  }
+}
+```
+That prints `make ranked eager` and then `make feed eager`. You can stop after any step. If the real
+switch fails, apply the same step with `step.to.other` and stop. demo/main.stet follows a dashboard
+through three hours of changing traffic.
+
+| Call | What it does |
+|-|-|
+| `add_source(name, now)` | Adds a value that you write. It counts as eager. |
+| `add_derived(name, inputs, now, compute_time, switch_overhead)` | Adds a computed value, on demand. Add its inputs first. The time is a first guess. |
+| `record_read(name, when, count)` | Reports reads from outside, and not those that values make of their inputs. |
+| `record_write(name, when, count)` | Reports writes to a source. |
+| `record_compute(name, when, took)` | Reports one computation, without the time that its inputs took. |
+| `record_update(name, when, took)` | Reports one eager update, if those take a different time from computing. |
+| `plan(now)` | Returns the steps, their predicted saving and their switching cost. |
+| `apply(step)`, `mode(name)` | Record a step, and look up a mode. |
+| `pin(name, mode)`, `unpin(name)` | Fix a mode, or free it. `pin` returns steps that it has already recorded, for you to carry out. |
+| `steps_to(name, mode)` | Returns the steps that `pin` would take, so that you can apply them one at a time first. |
+| `estimates(now)` | Returns each derived value's rates and prices, which explain a plan. |
+
+## Prices
+A value *changes* with each write to a source that it depends on, and is *needed* by each read of it
+or of anything that depends on it. Each counts once, however many paths there are.
+
+- **Eager** costs changes per second × update time × `horizon`.
+- **On demand** costs needs per second × compute time × `wait_weight` × `horizon`.
+- **A switch** costs the value's `switch_overhead`, plus one computation if it turns eager. The
+  overhead is 0 by default. Set it, or a value whose modes cost about the same will switch often.
+
+| In `Planner.new(Settings { … })` | Default | What it is |
+|-|-|-|
+| `half_life` | 10m | The age at which a report counts half as much as a new one. |
+| `horizon` | 10m | The time within which a change has to pay for itself. |
+| `warm_up` | 1m | How long a new value is watched before a plan may switch it. |
+| `wait_weight` | 1.0 | How much worse computing is while a reader waits than in the background. |
+| `keeps_results` | false | Whether an on-demand value keeps its result until an input changes, as in a build tool. |
+
+With `keeps_results`, an on-demand value is computed needs × changes / (needs + changes) times a
+second. That's never more often than an eager one, so raise `wait_weight` too.
+
+## Size
+Reports take constant time. For 100,000 values that all have traffic, a plan took 0.1 s for
+independent feeds, and 1.4 s for a hundred tangled layers (test/large_graphs.stet). Its time grows
+with the number of pairs in which one value depends on another, directly or not, so 300,000 values in
+such layers took 19 s.
+
+## What's proved
+- Every input of an eager value is eager too: always, and after each step that `plan`, `pin` or
+  `steps_to` returns.
+- A pinned value keeps its mode until it's unpinned, and no returned step switches one.
+- `pin` refuses a derived value exactly when no boundary could keep all the pins. `apply` refuses a
+  step for one exactly when it would break one of the two rules above. Neither refusal changes anything.
+
+**Checked on every call.** The search for the cut isn't proved. Each plan checks the cut against its
+flow, and would panic if that failed. It's proved that a plan which passes the check:
+- leads to the cheapest boundary at the predicted prices, switching included, of those that keep the
+  pins and leave new values alone, and takes the fewest steps if there's a tie
+- states its saving and switching cost exactly, at those prices
+- is empty, unless its saving exceeds its switching cost.
+
+**Only tested:** the prices themselves (fading, carrying rates through the graph and the formulas
+above), which values count as new, and that the search ends and passes its check. The tests compare
+plans with a toy system that replays the traffic under every possible boundary.
