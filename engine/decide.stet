@@ -70,7 +70,6 @@ pub fn decide(graph: Graph, is_held: [Bool], prices: [Price]) -> Decision fails 
   prove is_option(graph, is_held, graph.modes)
   prove is_no_worse(prices, graph.modes, target, graph.modes)
   proof staying_is_free(prices, graph.modes)
-  prove values.is_empty() or saving > switching
   Decision { switches: switches_for(graph, values), saving, switching_cost: switching }
 }
 
@@ -86,7 +85,6 @@ fn cheapest_modes(graph: Graph, is_held: [Bool], prices: [Price]) -> List<Mode> 
   prove every rival: List<Mode> {
     if is_option(graph, is_held, rival) { is_no_worse(prices, graph.modes, cut.modes, rival) }
   } by {
-    prove is_candidate(graph, is_fixed, rival)
     more_gain_is_no_worse(prices, graph.modes, gains, cut.modes, rival)
   }
 

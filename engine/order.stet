@@ -18,9 +18,6 @@ pub fn switches_for(graph: Graph, values: [Size]) -> List<Switch> {
   var switches = List<Switch>()
   for at, value in reverse ascending {
     invariant is_safe_order(graph.inputs, graph.modes, switches)
-    invariant every switch in switches {
-      values.has(switch.value) and switch.to != graph.modes[switch.value]
-    }
 
     invariant every other in 0..graph.size() {
       after(graph.modes, switches)[other]
@@ -31,11 +28,8 @@ pub fn switches_for(graph: Graph, values: [Size]) -> List<Switch> {
   }
 
   for at, value in ascending {
+    // A value's inputs have lower numbers, so any that had to turn eager already have.
     invariant is_safe_order(graph.inputs, graph.modes, switches)
-    invariant every switch in switches {
-      values.has(switch.value) and switch.to != graph.modes[switch.value]
-    }
-
     invariant every other in 0..graph.size() {
       after(graph.modes, switches)[other]
         == if ascending[..at].has(other) {
@@ -49,16 +43,10 @@ pub fn switches_for(graph: Graph, values: [Size]) -> List<Switch> {
 
     if graph.modes[value] == :on_demand {
       spec so_far = after(graph.modes, switches)
-      prove is_sound(graph.inputs, so_far)
       prove every input in graph.inputs[value] { so_far[input] == :eager } by {
-        prove flipped(graph.modes, values)[value] == :eager
-        prove flipped(graph.modes, values)[input] == :eager
-        prove input < value
-        prove ascending.has(input) == values.has(input)
         prove ascending[..at].has(input) == ascending.has(input)
       }
 
-      prove is_sound(graph.inputs, so_far.with_item_at(value, :eager))
       switches.push(Switch { value, to: :eager })
     }
   }

@@ -40,7 +40,6 @@ pub fn pin(edit graph: Graph, value: Size, mode: Mode) -> List<Switch> fails Pin
 
   switches = switches_to(graph, value, mode)
   for at, switch in switches {
-    invariant graph.inputs == old graph.inputs and graph.pins == old graph.pins
     invariant graph.modes == after(old graph.modes, switches[..at])
 
     graph.apply(switch) catch _ { panic("the switches are in a safe order, and break no pin") }

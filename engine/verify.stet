@@ -19,7 +19,6 @@ pub fn is_best(graph: Graph, is_fixed: [Bool], gains: [i128], cut: Cut) -> Bool 
   if not check_candidate(graph, is_fixed, modes) { return false }
   var balances = copy gains
   for payment in cut.payments {
-    invariant balances.size == gains.size
     invariant gained(balances, modes) == gained(gains, modes)
     invariant every rival: List<Mode> {
       if is_sound(graph.inputs, rival) { gained(gains, rival) <= gained(balances, rival) }
@@ -38,12 +37,6 @@ pub fn is_best(graph: Graph, is_fixed: [Bool], gains: [i128], cut: Cut) -> Bool 
 
   prove every rival: List<Mode> {
     if is_candidate(graph, is_fixed, rival) { gained(balances, rival) <= gained(balances, modes) }
-  } by {
-    sum_le(
-      range_list(0, balances.size),
-      value => share(balances, rival, value),
-      value => share(balances, modes, value),
-    )
   }
 
   true

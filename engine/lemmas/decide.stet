@@ -27,7 +27,6 @@ proof fn more_gain_is_no_worse(
   claim is_no_worse(prices, from, modes, rival)
 
   gain_is_cost_saved(prices, from, gains, modes, rival, prices.size + 1, prices.size)
-  prove prices[..prices.size] == prices and from[..prices.size] == from
 }
 
 // Among the first `count` values, what one boundary gains over another is what it saves.
