@@ -88,5 +88,6 @@ flow, and would panic if that failed. It's proved that a plan which passes the c
 - is empty, unless its saving exceeds its switching cost.
 
 **Only tested:** the prices themselves (fading, carrying rates through the graph and the formulas
-above), which values count as new, and that the search ends and passes its check. The tests compare
-plans with a toy system that replays the traffic under every possible boundary.
+above), which values count as new, that the search ends and passes its check, and that `plan` fails
+only on costs too large for a Duration. The tests compare plans with a toy system that replays the
+traffic under every possible boundary.
