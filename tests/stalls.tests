@@ -74,3 +74,29 @@ test "a feed stays on demand if its updates have really become slow" {
 
   expect steps == [(1, :eager), (33, :on_demand)]
 }
+
+// This leaves six hours for the longest stall to fade.
+type StallMinute = Int where 1 <= it <= 1_080
+type Stall = Duration where 0s <= it <= 1_000h
+type Advantage = Int where 2 <= it <= 100
+
+test "a feed ends the day in its cheaper mode, whenever one sample stalls and for however long" (
+  cheaper: Mode,
+  advantage: Advantage,
+  stall_minute: StallMinute,
+  stall: Stall,
+) {
+  feed = match cheaper {
+    :eager => Feed { reads: 6 * advantage, writes: 6, compute: 5ms, update: 5ms }
+    :on_demand => Feed { reads: 6, writes: 6 * advantage, compute: 5ms, update: 5ms }
+  }
+
+  start = Clock.monotonic()
+  var planner = new_planner(start)
+  planner.record_update("feed", start, feed.update)
+  _ = steps_in_a_day(edit planner, start, feed, (minute, sample, normal) => {
+    if minute == stall_minute and sample == 0 { stall } else { normal }
+  })
+
+  expect planner.mode("feed") == cheaper
+}
