@@ -9,6 +9,8 @@
 - **A saving over how long?** Over a horizon that the user sets.
 - **Does an on-demand value keep its result until an input changes?** Feeds often don't and build
   tools do, so it's a setting. By default it doesn't.
+- **Should a stall hold if it's a time's only sample?** It does, since a lone sample is its own usual
+  time. So if a value's first update stalls, and a plan puts it on demand before a second, it can stay.
 
 ## Rules that must always hold
 1. Every input of an eager value is eager too, after each step of a change.
@@ -17,6 +19,8 @@
 4. I'm never asked to make a change unless its predicted saving exceeds its switching cost.
 5. No other boundary that keeps these rules is cheaper than the one I'm given, switching included.
 6. A read or a write counts once for each value that it reaches, however many paths lead there.
+7. Once several samples have faded, how long the slowest took has no effect on a price.
+8. A report takes constant time, and a value's memory doesn't grow with the number of reports.
 
 ## Other rules that a user would notice
 - Values can be added at any time, but can't be removed or given other inputs. A new Planner starts
@@ -27,7 +31,6 @@
 - Reports may arrive out of order. Asking about a time before a rate's latest report gives the rate
   as of that report.
 - A rate is measured over at least the warm-up, so a value's first few events aren't blown up.
-- A computing time gives way to newer samples, and stays as it is while there are none.
 - A value that's warming up also holds the values that it would have to switch with.
 - Applying a step to the mode that a value is already in does nothing.
 - Prices are rounded to whole microseconds over the horizon. If they come to more than a Duration

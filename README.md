@@ -67,6 +67,22 @@ or of anything that depends on it. Each counts once, however many paths there ar
 With `keeps_results`, an on-demand value is computed needs × changes / (needs + changes) times a
 second. That's never more often than an eager one, so raise `wait_weight` too.
 
+## Times
+Nobody can know whether a slow sample will repeat, so computing times and update times follow one
+simple rule:
+- A sample weighs 1 when new, and half as much with each `half_life`.
+- While a time's samples weigh 1 or more together, it's their weighted mean. When they weigh less,
+  the rest of that 1 goes to the usual time.
+- The *usual time* is the plain mean of the latest 16 samples (or all, if fewer), leaving out the
+  single slowest. A lone sample is its own usual time.
+- "Latest" goes by the times given with the samples. Among equal times, the one reported later is the
+  later. Asking about a moment before the latest sample gives the time as of that sample.
+- With no samples, the guess stands for computing, and the computing time for updates.
+
+So one stall can switch a value, but the value goes back as the stall fades. **Several slow samples
+among the last 16 can still hold a value in a mode, until a fresh one is reported.** So can a slow
+sample that's the only one. You can report either kind of time in either mode.
+
 ## Size
 Reports take constant time. For 100,000 values that all have traffic, a plan took 0.1 s for
 independent feeds, and 1.4 s for a hundred tangled layers (test/large_graphs.stet). Its time grows
@@ -87,7 +103,7 @@ flow, and would panic if that failed. It's proved that a plan which passes the c
 - states its saving and switching cost exactly, at those prices
 - is empty, unless its saving exceeds its switching cost.
 
-**Only tested:** the prices themselves (fading, carrying rates through the graph and the formulas
+**Only tested:** the prices themselves (fading, the rule for times, carrying rates through the graph and the formulas
 above), which values count as new, that the search ends and passes its check, and that `plan` fails
 only on costs too large for a Duration. The tests compare plans with a toy system that replays the
 traffic under every possible boundary.

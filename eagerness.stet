@@ -146,7 +146,8 @@ pub fn Planner.add_derived(
   _ = @add(name, numbers, Usage.new(now, compute_time, switch_overhead))
 }
 
-fn Planner.add(edit self, name: Str, take inputs: List<Size>, usage: Usage) -> Size fails Problem {
+fn Planner.add(edit self, name: Str, take inputs: List<Size>, take usage: Usage) -> Size
+    fails Problem {
   if @numbers.has(name) { fail :name_in_use(name) }
   value = @graph.size()
   @graph.add(inputs)
@@ -198,7 +199,7 @@ pub fn Planner.estimates(self, now: MonotonicTime) -> List<Estimate> fails Probl
   var estimates = List<Estimate>()
   for value, traffic in pricing.traffic(@graph, @usages, @settings, now) {
     if @is_source[value] { continue }
-    price = @price(value, traffic)
+    price = @price(value, traffic, now)
     estimates.push(Estimate {
       name: @names[value],
       mode: @graph.modes[value],
@@ -317,14 +318,14 @@ fn Planner.warming_up(self, now: MonotonicTime) -> List<Bool> {
 fn Planner.prices(self, now: MonotonicTime) -> List<Price> fails Problem {
   var prices = List<Price>()
   for value, traffic in pricing.traffic(@graph, @usages, @settings, now) {
-    prices.push(@price(value, traffic))
+    prices.push(@price(value, traffic, now))
   }
 
   prices
 }
 
-fn Planner.price(self, value: Size, traffic: Traffic) -> Price fails Problem {
-  pricing.price(@usages[value], traffic, @graph.modes[value], @settings) catch _ {
+fn Planner.price(self, value: Size, traffic: Traffic, now: MonotonicTime) -> Price fails Problem {
+  pricing.price(@usages[value], traffic, @graph.modes[value], @settings, now) catch _ {
     fail :too_costly
   }
 }

@@ -1,5 +1,7 @@
 // Rates and means in which a report counts half as much with each half-life that passes.
 
+import ./usual { UsualTime }
+
 pub type Period = Duration where it > 0s
 
 // A count of reports, as it stood at the time of the latest one.
@@ -47,20 +49,30 @@ pub fn Rate.per_second(self, now: MonotonicTime, half_life: Period, warm_up: Per
   @tally.weight_at(now, half_life) / faded_seconds
 }
 
-// How long something takes. Old samples give way to new ones, but not to the mere passing of time.
-pub type MeanTime { tally: Tally, mean_seconds: F64 }
+// How long something takes. Old samples give way to new ones, or to the usual time if none come. A
+// value gets no samples for the mode that it has left, so a stall has to fade without their help.
+pub type MeanTime { tally: Tally, mean_seconds: F64, usual: UsualTime }
 
 pub fn MeanTime.new() -> MeanTime {
-  MeanTime { tally: Tally { weight: 0.0, latest: MonotonicTime.distant_past() }, mean_seconds: 0.0 }
+  MeanTime {
+    tally: Tally { weight: 0.0, latest: MonotonicTime.distant_past() },
+    mean_seconds: 0.0,
+    usual: UsualTime.new(),
+  }
 }
 
 pub fn MeanTime.record(edit self, took: Duration, when: MonotonicTime, half_life: Period) {
   added = @tally.add(1.0, when, half_life)
   share = added / @tally.weight
   @mean_seconds = @mean_seconds * (1.0 - share) + took.float_seconds() * share
+  @usual.record(took, when)
 }
 
-// Returns none until there's a sample.
-pub fn MeanTime.seconds(self) -> F64? {
-  if @tally.weight > 0.0 { @mean_seconds } else { none }
+// The samples' weighted mean. If they weigh less than 1 together, the rest of that 1 goes to the
+// usual time. Returns none until there's a sample.
+pub fn MeanTime.seconds(self, now: MonotonicTime, half_life: Period) -> F64? {
+  weight = @tally.weight_at(now, half_life)
+  if weight >= 1.0 { return @mean_seconds }
+  usual = try @usual.seconds()
+  usual + weight * (@mean_seconds - usual)
 }

@@ -50,7 +50,9 @@ test "the order of reports makes no difference" (reports: List<(u8, u8)>, seed: 
 
   // Five half-lives, faded, come to 60 / ln 2 * (1 - 1/32) seconds.
   expect (rate.per_second(start + 5m, 1m, 1s) * 83.856649251671).is_near(weighted_amounts, 1e-6)
-  match mean.seconds() {
+
+  // As of the latest sample, they weigh at least 1.
+  match mean.seconds(start, 1m) {
     some(seconds) => expect seconds.is_near(weighted_amounts / weights, 1e-9)
     none => expect reports.is_empty()
   }
@@ -61,7 +63,7 @@ test "a sample too old to count leaves the mean alone, and the next after a long
   var mean = MeanTime.new()
   mean.record(2s, start, 1s)
   mean.record(9s, start - 1000h, 1s)
-  expect mean.seconds() == 2.0
+  expect mean.seconds(start, 1s) == 2.0
   mean.record(5s, start + 1000h, 1s)
-  expect mean.seconds() == 5.0
+  expect mean.seconds(start + 1000h, 1s) == 5.0
 }

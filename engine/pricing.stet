@@ -68,10 +68,15 @@ pub fn traffic(
   List.filled_by(graph.size(), value => Traffic { reads: reads[value], changes: changes[value] })
 }
 
-pub fn price(usage: Usage, traffic: Traffic, mode: Mode, settings: Settings) -> Price
-    fails TooCostly {
-  compute = usage.computes.seconds() else usage.compute_guess.float_seconds()
-  update = usage.updates.seconds() else compute
+pub fn price(
+  usage: Usage,
+  traffic: Traffic,
+  mode: Mode,
+  settings: Settings,
+  now: MonotonicTime,
+) -> Price fails TooCostly {
+  compute = usage.computes.seconds(now, settings.half_life) else usage.compute_guess.float_seconds()
+  update = usage.updates.seconds(now, settings.half_life) else compute
   horizon = settings.horizon.float_seconds()
 
   // A value has to be computed once before it can be kept fresh.

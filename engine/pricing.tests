@@ -3,10 +3,11 @@ import random
 const busy = Traffic { reads: 6.0, changes: 2.0 }
 
 test "each mode costs its rate times its time, and turning eager costs one computation more" {
-  usage = Usage.new(Clock.monotonic(), 10ms, 3ms)
-  expect price(usage, busy, :on_demand, Settings { horizon: 100s })
+  now = Clock.monotonic()
+  usage = Usage.new(now, 10ms, 3ms)
+  expect price(usage, busy, :on_demand, Settings { horizon: 100s }, now)
     == Price { eager: 2_000_000, on_demand: 6_000_000, switching: 13_000 }
-  expect price(usage, busy, :eager, Settings { horizon: 100s, wait_weight: 2.5 })
+  expect price(usage, busy, :eager, Settings { horizon: 100s, wait_weight: 2.5 }, now)
     == Price { eager: 2_000_000, on_demand: 15_000_000, switching: 3_000 }
 }
 
@@ -15,10 +16,10 @@ test "a measured time replaces the guess, and stands for updates until one is me
   settings = Settings { horizon: 1s }
   var usage = Usage.new(now, 1h, 0s)
   usage.computes.record(5ms, now, 1m)
-  expect price(usage, busy, :eager, settings)
+  expect price(usage, busy, :eager, settings, now)
     == Price { eager: 10_000, on_demand: 30_000, switching: 0 }
   usage.updates.record(1ms, now, 1m)
-  expect price(usage, busy, :eager, settings)
+  expect price(usage, busy, :eager, settings, now)
     == Price { eager: 2_000, on_demand: 30_000, switching: 0 }
 }
 
@@ -37,15 +38,19 @@ test "a kept result is recomputed as often as in a simulated cache" {
 }
 
 test "a value with no traffic costs nothing to run, whatever the settings" (settings: Settings) {
-  expect price(
-    Usage.new(Clock.monotonic(), 1s, 0s),
-    Traffic { reads: 0.0, changes: 0.0 },
-    :eager,
-    settings,
-  ) == Price { eager: 0, on_demand: 0, switching: 0 }
+  now = Clock.monotonic()
+  expect price(Usage.new(now, 1s, 0s), Traffic { reads: 0.0, changes: 0.0 }, :eager, settings, now)
+    == Price { eager: 0, on_demand: 0, switching: 0 }
 }
 
 test "a price that a Duration couldn't hold is refused" {
-  usage = Usage.new(Clock.monotonic(), 1s, 0s)
-  expect price(usage, busy, :eager, Settings { wait_weight: F64.max_value() }) fails TooCostly {}
+  now = Clock.monotonic()
+  usage = Usage.new(now, 1s, 0s)
+  expect price(
+    usage,
+    busy,
+    :eager,
+    Settings { wait_weight: F64.max_value() },
+    now,
+  ) fails TooCostly {}
 }
