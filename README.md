@@ -79,9 +79,9 @@ simple rule:
   later. Asking about a moment before the latest sample gives the time as of that sample.
 - With no samples, the guess stands for computing, and the computing time for updates.
 
-So one stall can switch a value, but the value goes back as the stall fades. **Several slow samples
-among the last 16 can still hold a value in a mode, until a fresh one is reported.** So can a slow
-sample that's the only one. You can report either kind of time in either mode.
+So one stall can switch a value, but once it has faded, it no longer stops the value from going back.
+**Several slow samples among the last 16 can still hold a value in a mode, until a fresh one is
+reported.** So can a slow sample that's the only one. You can report either time in either mode.
 
 ## Size
 Reports take constant time. For 100,000 values that all have traffic, a plan took 0.1 s for
@@ -95,6 +95,8 @@ such layers took 19 s.
 - A pinned value keeps its mode until it's unpinned, and no returned step switches one.
 - `pin` refuses a derived value exactly when no boundary could keep all the pins. `apply` refuses a
   step for one exactly when it would break one of the two rules above. Neither refusal changes anything.
+- A time keeps its latest 16 samples and no more, in whatever order they're reported. Among two or
+  more, how long the slowest took has no effect on the usual time.
 
 **Checked on every call.** The search for the cut isn't proved. Each plan checks the cut against its
 flow, and would panic if that failed. It's proved that a plan which passes the check:
@@ -103,7 +105,8 @@ flow, and would panic if that failed. It's proved that a plan which passes the c
 - states its saving and switching cost exactly, at those prices
 - is empty, unless its saving exceeds its switching cost.
 
-**Only tested:** the prices themselves (fading, the rule for times, carrying rates through the graph and the formulas
-above), which values count as new, that the search ends and passes its check, and that `plan` fails
-only on costs too large for a Duration. The tests compare plans with a toy system that replays the
-traffic under every possible boundary.
+**Only tested:** the prices themselves (fading, the rest of the rule for times, carrying rates through
+the graph and the formulas above), that a value goes back after a stall, which values count as new,
+that the search ends and passes its check, and that `plan` fails only on costs too large for a
+Duration. The tests compare plans with a toy system that replays the traffic under every possible
+boundary, and times with a plain model that keeps every sample.

@@ -6,11 +6,22 @@ type Sample { took: Duration, when: MonotonicTime }
 
 // The latest few samples, oldest first.
 pub type UsualTime { samples: List<Sample> }
+  claim @samples.size <= 16
+  claim every later in 0..@samples.size {
+    every earlier in 0..later { @samples[earlier].when <= @samples[later].when }
+  }
 
 pub fn UsualTime.new() -> UsualTime { UsualTime { samples: [] } }
 
 // Samples may arrive out of order. Among equal times, the one that's reported later is the later.
 pub fn UsualTime.record(edit self, took: Duration, when: MonotonicTime) {
+  // The new sample goes after all that are no later than it, and the latest 16 are kept.
+  spec all = (old @samples).filter(sample => sample.when <= when)
+    + [Sample { took, when }]
+    + (old @samples).filter(sample => sample.when > when)
+  claim @samples == all[max(0, all.size - 16)..]
+
+  proof splits_at(@samples, when, @samples.partition_point(sample => sample.when <= when))
   if @samples.size == max_samples {
     if when < @samples[0].when { return }
     @samples.remove(0)
@@ -22,14 +33,35 @@ pub fn UsualTime.record(edit self, took: Duration, when: MonotonicTime) {
 // The plain mean without the single slowest sample, unless that's the only one. Returns none until
 // there's a sample.
 pub fn UsualTime.seconds(self) -> F64? {
-  slowest = try @samples.find_max_by(sample => sample.took)
-  if @samples.size == 1 { return @samples[0].took.float_seconds() }
+  slowest = (try @samples.max_by(sample => sample.took)).took
+  if @samples.size == 1 { return slowest.float_seconds() }
 
-  // The slowest is skipped and not subtracted, since adding a huge one would round the others away.
-  var total = 0.0
-  for at, sample in @samples {
-    if at != slowest { total += sample.took.float_seconds() }
-  }
+  // The sum is exact. In a float, a huge stall would round the others away.
+  micros = @samples.sum(sample => i128(sample.took.micros())) - slowest.micros()
+  F64(micros) / 1e6 / F64(@samples.size - 1)
+}
 
-  total / F64(@samples.size - 1)
+// Of several samples, the slowest could take any longer, and the usual time would be the same.
+pub proof fn slowest_is_ignored(mild: UsualTime, severe: UsualTime, at: Size, stall: Sample) {
+  require mild.samples.size >= 2 and at < mild.samples.size
+  require every sample in mild.samples { sample.took <= mild.samples[at].took <= stall.took }
+  require severe.samples == mild.samples.with_item_at(at, stall)
+  claim identical(severe.seconds(), mild.seconds())
+}
+
+// If the samples up to `when` are just those before `at`, filtering by `when` cuts the list there.
+proof fn splits_at(samples: [Sample], when: MonotonicTime, at: Int) {
+  require 0 <= at <= samples.size
+  require every sample in samples[..at] { sample.when <= when }
+  require every sample in samples[at..] { sample.when > when }
+  claim samples.filter(sample => sample.when <= when) == samples[..at]
+  claim samples.filter(sample => sample.when > when) == samples[at..]
+  prove samples == samples[..at] + samples[at..]
+
+  filter_join(samples[..at], samples[at..], sample => sample.when <= when)
+  filter_join(samples[..at], samples[at..], sample => sample.when > when)
+  filter_all(samples[..at], sample => sample.when <= when)
+  filter_none(samples[at..], sample => sample.when <= when)
+  filter_none(samples[..at], sample => sample.when > when)
+  filter_all(samples[at..], sample => sample.when > when)
 }
