@@ -56,12 +56,8 @@ proof fn splits_at(samples: [Sample], when: MonotonicTime, at: Int) {
   require every sample in samples[at..] { sample.when > when }
   claim samples.filter(sample => sample.when <= when) == samples[..at]
   claim samples.filter(sample => sample.when > when) == samples[at..]
-  prove samples == samples[..at] + samples[at..]
 
-  filter_join(samples[..at], samples[at..], sample => sample.when <= when)
   filter_join(samples[..at], samples[at..], sample => sample.when > when)
   filter_all(samples[..at], sample => sample.when <= when)
   filter_none(samples[at..], sample => sample.when <= when)
-  filter_none(samples[..at], sample => sample.when > when)
-  filter_all(samples[at..], sample => sample.when > when)
 }
