@@ -95,8 +95,8 @@ such layers took 19 s.
 - A pinned value keeps its mode until it's unpinned, and no returned step switches one.
 - `pin` refuses a derived value exactly when no boundary could keep all the pins. `apply` refuses a
   step for one exactly when it would break one of the two rules above. Neither refusal changes anything.
-- A time keeps its latest 16 samples and no more, in whatever order they're reported. Among two or
-  more, how long the slowest took has no effect on the usual time.
+- A usual time keeps the latest 16 samples that it's given and no more, in whatever order they come.
+  Among two or more, how long the slowest took has no effect on it. Its use in prices is only tested.
 
 **Checked on every call.** The search for the cut isn't proved. Each plan checks the cut against its
 flow, and would panic if that failed. It's proved that a plan which passes the check:
