@@ -7,7 +7,7 @@ import ./engine/decide { Price, is_cheapest, running_cost, switching_cost }
 import ./engine/fading
 import ./engine/graph { Graph, Pinned, Switch, Unsound }
 import ./engine/order { after }
-import ./engine/pins { is_allowed_order }
+import ./engine/pins { is_allowed_order, takes_at_least }
 import ./engine/pricing { Traffic, Usage }
 
 // An `:eager` value is updated whenever an input changes, and an `:on_demand` one when it's read.
@@ -262,10 +262,13 @@ pub fn Planner.apply(edit self, step: Step) fails Problem {
 
 // Returns the steps that would put a value in a mode, whatever they cost, without taking them.
 pub fn Planner.steps_to(self, name: Str, mode: Mode) -> List<Step> fails Problem {
-  claim if fails { not @can_be(name, mode) }
+  claim succeeds == @can_be(name, mode)
   claim if succeeds {
     @can_take(result) and after(@graph.modes, @switches(result))[@numbers[name]] == mode
   }
+
+  // No safe way there has fewer steps.
+  claim if succeeds { takes_at_least(@graph, @numbers[name], mode, result.size) }
 
   value = @derived_number(name)
   switches = pins.switches_to(@graph, value, mode) catch e {
@@ -286,6 +289,16 @@ pub fn Planner.pin(edit self, name: Str, mode: Mode) -> List<Step> fails Problem
     @graph.pins == (old @graph.pins).with_item_at(@numbers[name], some(mode))
       and (old self).can_take(result)
       and @graph.modes == after(old @graph.modes, @switches(result))
+  }
+
+  // It takes the fewest steps, and does just what `steps_to` showed beforehand.
+  claim if succeeds {
+    takes_at_least(old @graph, @numbers[name], mode, result.size)
+  }
+
+  claim if succeeds { result == (old self).steps_to(name, mode) }
+  claim if fails problem {
+    (old self).steps_to(name, mode) fails shown and shown == problem
   }
 
   value = @derived_number(name)

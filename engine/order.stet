@@ -14,9 +14,14 @@ pub fn switches_for(graph: Graph, values: [Size]) -> List<Switch> {
     values.has(switch.value) and switch.to != graph.modes[switch.value]
   }
 
+  claim if values.all_distinct(value => value) { result.all_distinct(switch => switch.value) }
+
   ascending = values.sorted()
+  proof permutation_distinct(ascending, values, value => value)
   var switches = List<Switch>()
   for at, value in reverse ascending {
+    invariant every switch in switches { ascending[at..].has(switch.value) }
+    invariant if values.all_distinct(each => each) { switches.all_distinct(switch => switch.value) }
     invariant is_safe_order(graph.inputs, graph.modes, switches)
 
     invariant every other in 0..graph.size() {
@@ -28,6 +33,12 @@ pub fn switches_for(graph: Graph, values: [Size]) -> List<Switch> {
   }
 
   for at, value in ascending {
+    invariant every switch in switches {
+      graph.modes[switch.value] == :eager or ascending[..at].has(switch.value)
+    }
+
+    invariant if values.all_distinct(each => each) { switches.all_distinct(switch => switch.value) }
+
     // A value's inputs have lower numbers, so any that had to turn eager already have.
     invariant is_safe_order(graph.inputs, graph.modes, switches)
     invariant every other in 0..graph.size() {

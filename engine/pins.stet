@@ -15,12 +15,16 @@ pub fn switches_to(graph: Graph, value: Size, mode: Mode) -> List<Switch> fails 
     is_allowed_order(graph, result) and after(graph.modes, result)[value] == mode
   }
 
+  claim if succeeds { takes_at_least(graph, value, mode, result.size) }
+
   values = dragged(graph, value, mode)
   for other in values {
     if graph.pins[other] is not none { fail Pinned { value: other } }
   }
 
-  switches_for(graph, values)
+  switches = switches_for(graph, values)
+  proof dragged_values_must_switch(graph, value, mode, switches)
+  switches
 }
 
 // Puts a value in a mode and pins it there. Returns the switches that it made.
@@ -38,6 +42,9 @@ pub fn pin(edit graph: Graph, value: Size, mode: Mode) -> List<Switch> fails Pin
       and graph.modes == after(old graph.modes, result)
   }
 
+  claim succeeds == switches_to(old graph, value, mode) succeeds
+  claim if succeeds { result == switches_to(old graph, value, mode) }
+
   switches = switches_to(graph, value, mode)
   for at, switch in switches {
     invariant graph.modes == after(old graph.modes, switches[..at])
@@ -54,6 +61,7 @@ pub fn pin(edit graph: Graph, value: Size, mode: Mode) -> List<Switch> fails Pin
 fn dragged(graph: Graph, value: Size, mode: Mode) -> List<Size> {
   require value < graph.size()
   claim every other in result { is_dragged(graph, value, mode, other) }
+  claim result.all_distinct(other => other)
   claim flipped(graph.modes, result)[value] == mode
   claim is_sound(graph.inputs, flipped(graph.modes, result))
 
@@ -61,6 +69,7 @@ fn dragged(graph: Graph, value: Size, mode: Mode) -> List<Size> {
   var found: List<Size> = [value], seen = Set.of([value]), done: Size = 0
   while done < found.size {
     invariant found.has(value) and done <= found.size
+    invariant found.all_distinct(each => each)
     invariant every other: Size { seen.has(other) == found.has(other) }
     invariant every other in found { is_dragged(graph, value, mode, other) }
     invariant every at in 0..done {
@@ -73,6 +82,7 @@ fn dragged(graph: Graph, value: Size, mode: Mode) -> List<Size> {
     spec found_before = found
     for place, other in next {
       invariant found_before.is_prefix_of(found)
+      invariant found.all_distinct(each => each)
       invariant every each: Size { seen.has(each) == found.has(each) }
       invariant every each in found { is_dragged(graph, value, mode, each) }
       invariant every each in next[..place] { graph.modes[each] == mode or seen.has(each) }
@@ -106,4 +116,40 @@ pub spec fn is_allowed_order(graph: Graph, switches: [Switch]) -> Bool {
   is_safe_order(graph.inputs, graph.modes, switches) and every switch in switches {
     switch.value < graph.size() and graph.pins[switch.value] is none
   }
+}
+
+// Any safe way to put this value in this mode has at least `count` switches.
+pub spec fn takes_at_least(graph: Graph, value: Int, mode: Mode, count: Int) -> Bool {
+  every rival: List<Switch> {
+    if is_safe_order(graph.inputs, graph.modes, rival)
+        and after(graph.modes, rival).get(value) == mode {
+      count <= rival.size
+    }
+  }
+}
+
+// Any rival has to switch each of these values too, so it can't be shorter.
+proof fn dragged_values_must_switch(graph: Graph, value: Size, mode: Mode, switches: [Switch]) {
+  require value < graph.size() and switches.all_distinct(switch => switch.value)
+  require every switch in switches { is_dragged(graph, value, mode, switch.value) }
+  claim takes_at_least(graph, value, mode, switches.size)
+
+  prove every rival: List<Switch> {
+    if is_safe_order(graph.inputs, graph.modes, rival)
+        and after(graph.modes, rival).get(value) == mode {
+      switches.size <= rival.size
+    }
+  } by {
+    prove is_sound(graph.inputs, after(graph.modes, rival[..rival.size]))
+    prove every switch in switches { rival.map(each => each.value).has(switch.value) } by {
+      only_switches_change_modes(graph.modes, rival, switch.value)
+    }
+
+    pigeonhole(switches, switch => switch.value, rival.map(each => each.value))
+  }
+}
+
+proof fn only_switches_change_modes(modes: [Mode], switches: [Switch], value: Size) {
+  require value < modes.size
+  claim after(modes, switches)[value] == modes[value] or switches.map(each => each.value).has(value)
 }

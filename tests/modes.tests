@@ -48,6 +48,18 @@ test "steps are refused out of order, and accepted in order" {
   )
 }
 
+test "a pin takes the steps that were shown, and switches nothing twice or needlessly" {
+  now = Clock.monotonic()
+  var planner = chain()
+  planner.add_derived("digest", ["ranked"], now, 1ms)
+  planner.add_derived("unrelated", ["posts"], now, 1ms)
+  planner.add_derived("page", ["feed", "digest"], now, 1ms)
+  planner.apply(Step { name: "ranked", to: :eager })
+  shown = planner.steps_to("page", :eager)
+  expect shown.map(step => step.name) == ["feed", "digest", "page"]
+  expect planner.pin("page", :eager) == shown
+}
+
 test "a pin holds until it's removed, and one that contradicts it is refused" {
   var planner = chain()
   expect planner.pin("feed", :eager).size == 2
