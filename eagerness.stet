@@ -164,7 +164,15 @@ pub fn Planner.mode(self, name: Str) -> Mode? { @graph.modes[try @numbers.get(na
 // Reports reads from outside the graph. Leave out those that one value makes of its inputs.
 pub fn Planner.record_read(edit self, name: Str, when: MonotonicTime, count: Size = 1)
     fails Problem {
-  claim @graph == old @graph
+  claim succeeds == @numbers.has(name)
+  claim if succeeds {
+    before = (old self).usage(name)
+    reads = @usage(name).reads
+    reads.has_counted(before.reads, count, when, @settings.half_life)
+      and @only_changes_usage(old self, name, Usage { ..before, reads })
+  } else {
+    identical(self, old self)
+  }
 
   @usages[@number(name)].reads.record(count, when, @settings.half_life)
 }
@@ -172,7 +180,15 @@ pub fn Planner.record_read(edit self, name: Str, when: MonotonicTime, count: Siz
 // Reports writes to a source.
 pub fn Planner.record_write(edit self, name: Str, when: MonotonicTime, count: Size = 1)
     fails Problem {
-  claim @graph == old @graph
+  claim succeeds == (@numbers.has(name) and not @is_derived(name))
+  claim if succeeds {
+    before = (old self).usage(name)
+    writes = @usage(name).writes
+    writes.has_counted(before.writes, count, when, @settings.half_life)
+      and @only_changes_usage(old self, name, Usage { ..before, writes })
+  } else {
+    identical(self, old self)
+  }
 
   value = @number(name)
   if not @is_source[value] { fail :not_a_source(name) }
@@ -181,7 +197,15 @@ pub fn Planner.record_write(edit self, name: Str, when: MonotonicTime, count: Si
 
 // Reports how long it took to compute a value from its inputs, not counting the time for those.
 pub fn Planner.record_compute(edit self, name: Str, when: MonotonicTime, took: Cost) fails Problem {
-  claim @graph == old @graph
+  claim succeeds == @is_derived(name)
+  claim if succeeds {
+    before = (old self).usage(name)
+    computes = @usage(name).computes
+    computes.has_sampled(before.computes, took, when, @settings.half_life)
+      and @only_changes_usage(old self, name, Usage { ..before, computes })
+  } else {
+    identical(self, old self)
+  }
 
   @usages[@derived_number(name)].computes.record(took, when, @settings.half_life)
 }
@@ -189,7 +213,15 @@ pub fn Planner.record_compute(edit self, name: Str, when: MonotonicTime, took: C
 // Reports how long it took to bring an eager value up to date after a write. This is only needed if
 // that differs from computing it, as when one post is added to a feed.
 pub fn Planner.record_update(edit self, name: Str, when: MonotonicTime, took: Cost) fails Problem {
-  claim @graph == old @graph
+  claim succeeds == @is_derived(name)
+  claim if succeeds {
+    before = (old self).usage(name)
+    updates = @usage(name).updates
+    updates.has_sampled(before.updates, took, when, @settings.half_life)
+      and @only_changes_usage(old self, name, Usage { ..before, updates })
+  } else {
+    identical(self, old self)
+  }
 
   @usages[@derived_number(name)].updates.record(took, when, @settings.half_life)
 }
@@ -404,4 +436,23 @@ spec fn Planner.keeps_modes_and_pins_of(self, before: Planner) -> Bool {
   before.names.is_prefix_of(@names)
     and before.graph.modes.is_prefix_of(@graph.modes)
     and before.graph.pins.is_prefix_of(@graph.pins)
+}
+
+spec fn Planner.usage(self, name: Str) -> Usage {
+  require @numbers.has(name)
+
+  @usages[@numbers[name]]
+}
+
+// The value with this name has this usage, and all else is as it was before.
+spec fn Planner.only_changes_usage(self, before: Planner, name: Str, usage: Usage) -> Bool {
+  value = before.numbers.get(name) else return false
+  identical(@usages, before.usages.with_item_at(value, usage))
+    and identical(@graph, before.graph)
+    and @has_the_values_of(before)
+    and identical(@settings, before.settings)
+}
+
+spec fn Planner.has_the_values_of(self, before: Planner) -> Bool {
+  @names == before.names and identical(@numbers, before.numbers) and @is_source == before.is_source
 }

@@ -35,6 +35,8 @@ pub fn Rate.new(now: MonotonicTime) -> Rate {
 }
 
 pub fn Rate.record(edit self, count: Size, when: MonotonicTime, half_life: Period) {
+  claim @has_counted(old self, count, when, half_life)
+
   @tally.add(F64(count), when, half_life)
   @watched_since = min(@watched_since, when)
 }
@@ -62,6 +64,8 @@ pub fn MeanTime.new() -> MeanTime {
 }
 
 pub fn MeanTime.record(edit self, took: Duration, when: MonotonicTime, half_life: Period) {
+  claim @has_sampled(old self, took, when, half_life)
+
   added = @tally.add(1.0, when, half_life)
   share = added / @tally.weight
   @mean_seconds = @mean_seconds * (1.0 - share) + took.float_seconds() * share
@@ -75,4 +79,55 @@ pub fn MeanTime.seconds(self, now: MonotonicTime, half_life: Period) -> F64? {
   if weight >= 1.0 { return @mean_seconds }
   usual = try @usual.seconds()
   usual + weight * (@mean_seconds - usual)
+}
+
+// The claims are written in terms of these definitions, which share no code with what they check.
+
+// What's left at `now` of a weight that was given at `then`. It halves with each half-life.
+spec fn faded(weight: F64, then: MonotonicTime, now: MonotonicTime, half_life: Period) -> F64 {
+  weight * (-(now - then).float_seconds() / half_life.float_seconds()).exp2()
+}
+
+// The tally's weight at `now`, or at its latest report if that's later.
+spec fn Tally.left_at(self, now: MonotonicTime, half_life: Period) -> F64 {
+  if now > @latest { faded(@weight, @latest, now, half_life) } else { @weight }
+}
+
+// This is the tally `before` and `count` more reports, each faded by its age.
+spec fn Tally.has_added(
+  self,
+  before: Tally,
+  count: F64,
+  when: MonotonicTime,
+  half_life: Period,
+) -> Bool {
+  @latest == max(before.latest, when)
+    and identical(@weight, before.left_at(when, half_life) + faded(count, when, @latest, half_life))
+}
+
+// This is the rate `before`, with `count` more events at `when`.
+pub spec fn Rate.has_counted(
+  self,
+  before: Rate,
+  count: Size,
+  when: MonotonicTime,
+  half_life: Period,
+) -> Bool {
+  @tally.has_added(before.tally, F64(count), when, half_life)
+    and @watched_since == min(before.watched_since, when)
+}
+
+// This is the time `before`, with one more sample. Its share of the mean is its share of the
+// weight.
+pub spec fn MeanTime.has_sampled(
+  self,
+  before: MeanTime,
+  took: Duration,
+  when: MonotonicTime,
+  half_life: Period,
+) -> Bool {
+  share = faded(1.0, when, @tally.latest, half_life) / @tally.weight
+  @tally.has_added(before.tally, 1.0, when, half_life)
+    and identical(@mean_seconds, before.mean_seconds * (1.0 - share) + took.float_seconds() * share)
+    and @usual.has_kept(before.usual, took, when)
 }

@@ -15,11 +15,7 @@ pub fn UsualTime.new() -> UsualTime { UsualTime { samples: [] } }
 
 // Samples may arrive out of order. Among equal times, the one that's reported later is the later.
 pub fn UsualTime.record(edit self, took: Duration, when: MonotonicTime) {
-  // The new sample goes after all that are no later than it, and the latest 16 are kept.
-  spec all = (old @samples).filter(sample => sample.when <= when)
-    + [Sample { took, when }]
-    + (old @samples).filter(sample => sample.when > when)
-  claim @samples == all[max(0, all.size - 16)..]
+  claim @has_kept(old self, took, when)
 
   proof splits_at(@samples, when, @samples.partition_point(sample => sample.when <= when))
   if @samples.size == max_samples {
@@ -39,6 +35,19 @@ pub fn UsualTime.seconds(self) -> F64? {
   // The sum is exact. In a float, a huge stall would round the others away.
   micros = @samples.sum(sample => i128(sample.took.micros())) - slowest.micros()
   F64(micros) / 1e6 / F64(@samples.size - 1)
+}
+
+// The new sample goes after all those of `before` that are no later, and the latest 16 are kept.
+pub spec fn UsualTime.has_kept(
+  self,
+  before: UsualTime,
+  took: Duration,
+  when: MonotonicTime,
+) -> Bool {
+  all = before.samples.filter(sample => sample.when <= when)
+    + [Sample { took, when }]
+    + before.samples.filter(sample => sample.when > when)
+  @samples == all[max(0, all.size - 16)..]
 }
 
 // Of several samples, the slowest could take any longer, and the usual time would be the same.

@@ -44,6 +44,30 @@ test "prices follow the times that are reported" {
   expect (best.eager_price, best.on_demand_price, best.switching_cost) == (10ms, 600ms, 1_020ms)
 }
 
+test "a report changes one measurement of the value that it names" {
+  start = Clock.monotonic()
+  now = start + 100s
+  var planner = diamond(start)
+  planner.record_write("posts", now, count: 100)
+  planner.record_read("page", now, count: 400)
+  planner.record_update("newest", now, took: 2ms)
+  var expected = planner.estimates(now)
+
+  planner.record_update("newest", now, took: 4ms)
+  expected[0].eager_price = 3s
+  expect planner.estimates(now) == expected
+
+  planner.record_compute("newest", now, took: 3ms)
+  expected[0].on_demand_price = 12s
+  expected[0].switching_cost = 3ms
+  expect planner.estimates(now) == expected
+
+  planner.record_read("newest", now, count: 400)
+  expected[0].reads_per_second *= 2.0
+  expected[0].on_demand_price = 24s
+  expect planner.estimates(now) == expected
+}
+
 test "a report about the wrong kind of value, or an unknown one, is refused" {
   now = Clock.monotonic()
   var planner = diamond(now)
