@@ -92,7 +92,26 @@ pub type Planner {
   // A source is always fresh, so it counts as a value that's pinned to eager.
   claim every value, is_source in @is_source { not is_source or @graph.pins[value] == :eager }
 
+  // These also cover any method that's added later.
+  claim every pub method {
+    @has_every_value_of(old self) and identical(@settings, old @settings)
+  }
+  claim every pub method except [unpin] {
+    every value, pin in old @graph.pins { pin is none or @graph.pins.get(value) == some(pin) }
+  }
+
+  claim every pub method except [record_read, record_write, record_compute, record_update] {
+    @usages.size >= old @usages.size and identical(@usages[..old @usages.size], old @usages)
+  }
+
+  claim every pub method except [add_source, add_derived] { @names.size == old @names.size }
+  claim every pub method {
+    if fails { identical(self, old self) }
+  }
+
 pub fn Planner.new(settings: Settings = Settings {}) -> Planner {
+  claim result.names.is_empty() and identical(result.settings, settings)
+
   Planner { graph: Graph.new(), names: [], numbers: Map(), is_source: [], usages: [], settings }
 }
 
@@ -101,7 +120,9 @@ pub fn Planner.add_source(edit self, name: Str, now: MonotonicTime) fails Proble
   claim @keeps_modes_and_pins_of(old self)
   claim fails == (old @numbers).has(name)
   claim if succeeds {
-    @has_added(old self, name, []) and @is_source.last() == true
+    @has_added(old self, name, [])
+      and @is_source.last() == true
+      and @usage(name).is_new(now, 0s, 0s)
   } else {
     identical(self, old self)
   }
@@ -130,7 +151,11 @@ pub fn Planner.add_derived(
   claim succeeds
     == (not (old @numbers).has(name) and every input in inputs { (old @numbers).has(input) })
   claim if succeeds {
-    @has_added(old self, name, inputs) and @is_derived(name)
+    @has_added(old self, name, inputs)
+      and @is_derived(name)
+      and @graph.modes.last() == :on_demand
+      and @graph.pins[@numbers[name]] is none
+      and @usage(name).is_new(now, compute_time, switch_overhead)
   } else {
     identical(self, old self)
   }
@@ -159,7 +184,12 @@ fn Planner.add(edit self, name: Str, take inputs: List<Size>, take usage: Usage)
 }
 
 // Returns none if there's no such value. A source is always eager.
-pub fn Planner.mode(self, name: Str) -> Mode? { @graph.modes[try @numbers.get(name)] }
+pub fn Planner.mode(self, name: Str) -> Mode? {
+  claim (result is none) == not @names.has(name)
+  claim every value, each in @names { each != name or result == @graph.modes[value] }
+
+  @graph.modes[try @numbers.get(name)]
+}
 
 // Reports reads from outside the graph. Leave out those that one value makes of its inputs.
 pub fn Planner.record_read(edit self, name: Str, when: MonotonicTime, count: Size = 1)
@@ -432,6 +462,13 @@ spec fn Planner.has_added(self, before: Planner, name: Str, inputs: [Str]) -> Bo
     and every at, input in inputs { before.numbers.get(input) == added[at] }
 }
 
+// No value has been removed, or had its name, its kind or its inputs changed.
+spec fn Planner.has_every_value_of(self, before: Planner) -> Bool {
+  before.names.is_prefix_of(@names)
+    and before.is_source.is_prefix_of(@is_source)
+    and before.graph.inputs.is_prefix_of(@graph.inputs)
+}
+
 spec fn Planner.keeps_modes_and_pins_of(self, before: Planner) -> Bool {
   before.names.is_prefix_of(@names)
     and before.graph.modes.is_prefix_of(@graph.modes)
@@ -448,11 +485,5 @@ spec fn Planner.usage(self, name: Str) -> Usage {
 spec fn Planner.only_changes_usage(self, before: Planner, name: Str, usage: Usage) -> Bool {
   value = before.numbers.get(name) else return false
   identical(@usages, before.usages.with_item_at(value, usage))
-    and identical(@graph, before.graph)
-    and @has_the_values_of(before)
-    and identical(@settings, before.settings)
-}
-
-spec fn Planner.has_the_values_of(self, before: Planner) -> Bool {
-  @names == before.names and identical(@numbers, before.numbers) and @is_source == before.is_source
+    and identical(self, Planner { ..before, usages: @usages })
 }

@@ -31,6 +31,8 @@ fn fade(age: Duration, half_life: Period) -> F64 {
 pub type Rate { tally: Tally, watched_since: MonotonicTime }
 
 pub fn Rate.new(now: MonotonicTime) -> Rate {
+  claim result.is_new(now)
+
   Rate { tally: Tally { weight: 0.0, latest: now }, watched_since: now }
 }
 
@@ -56,6 +58,8 @@ pub fn Rate.per_second(self, now: MonotonicTime, half_life: Period, warm_up: Per
 pub type MeanTime { tally: Tally, mean_seconds: F64, usual: UsualTime }
 
 pub fn MeanTime.new() -> MeanTime {
+  claim result.is_new()
+
   MeanTime {
     tally: Tally { weight: 0.0, latest: MonotonicTime.distant_past() },
     mean_seconds: 0.0,
@@ -103,6 +107,19 @@ spec fn Tally.has_added(
 ) -> Bool {
   @latest == max(before.latest, when)
     and identical(@weight, before.left_at(when, half_life) + faded(count, when, @latest, half_life))
+}
+
+// Nothing has been counted, and watching starts at `now`.
+pub spec fn Rate.is_new(self, now: MonotonicTime) -> Bool {
+  @tally.weight == 0.0 and @tally.latest == now and @watched_since == now
+}
+
+// There are no samples, and any that comes will be the latest.
+pub spec fn MeanTime.is_new(self) -> Bool {
+  @tally.weight == 0.0
+    and @tally.latest == MonotonicTime.distant_past()
+    and @mean_seconds == 0.0
+    and @usual.is_empty()
 }
 
 // This is the rate `before`, with `count` more events at `when`.

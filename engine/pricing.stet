@@ -101,3 +101,19 @@ fn computes_on_demand(traffic: Traffic, settings: Settings) -> F64 {
 fn to_micros(seconds: F64) -> Micros fails TooCostly {
   (seconds * 1e6).round().to_int(0, max_micros) else fail TooCostly {}
 }
+
+// The value was added at `now` with these costs, and nothing has been reported about it.
+pub spec fn Usage.is_new(
+  self,
+  now: MonotonicTime,
+  compute_guess: Cost,
+  switch_overhead: Cost,
+) -> Bool {
+  @added == now
+    and @compute_guess == compute_guess
+    and @switch_overhead == switch_overhead
+    and @reads.is_new(now)
+    and @writes.is_new(now)
+    and @computes.is_new()
+    and @updates.is_new()
+}

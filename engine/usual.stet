@@ -37,6 +37,8 @@ pub fn UsualTime.seconds(self) -> F64? {
   F64(micros) / 1e6 / F64(@samples.size - 1)
 }
 
+pub spec fn UsualTime.is_empty(self) -> Bool { @samples.is_empty() }
+
 // The new sample goes after all those of `before` that are no later, and the latest 16 are kept.
 pub spec fn UsualTime.has_kept(
   self,
