@@ -4,8 +4,7 @@
 
 import bitset { BitSet }
 import ./graph { Graph }
-
-const batch_size = 64
+import ./subsets { SubsetSums, batch_size }
 
 // For each value, the sum of its own rate and those of all that it depends on.
 pub fn to_dependents(graph: Graph, rates: [F64]) -> List<F64> {
@@ -52,26 +51,4 @@ inline fn spread(edges: [List<Size>], rates: [F64], turn: fn(Size) -> Size) -> L
   }
 
   totals
-}
-
-// Adds up any subset of a batch's rates in eight lookups, one for each byte of the subset's bits.
-type SubsetSums { by_byte: [[F64; 256]; 8] }
-
-fn SubsetSums.of(rates: [F64]) -> SubsetSums {
-  require rates.size <= batch_size
-
-  var by_byte = [[0.0; 256]; 8]
-  for at, rate in rates {
-    edit sums = by_byte[at / 8]
-    bit = 1 << (at % 8)
-    for lower_bits in 0..bit { sums[bit + lower_bits] = sums[lower_bits] + rate }
-  }
-
-  SubsetSums { by_byte }
-}
-
-fn SubsetSums.sum(self, bits: u64) -> F64 {
-  var total = 0.0
-  for at, byte in bits.le_bytes() { total += @by_byte[at][byte] }
-  total
 }
