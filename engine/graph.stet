@@ -122,3 +122,13 @@ pub spec fn is_reverse(inputs: [List<Size>], dependents: [List<Size>]) -> Bool {
       }
     }
 }
+
+// The value is `other`, or depends on it through any chain of inputs.
+pub spec fn depends_on(inputs: [List<Size>], value: Int, other: Int) -> Bool {
+  decreases max(value, 0)
+  claim if result { other <= value }
+
+  if value == other { return true }
+  0 <= value < inputs.size
+    and any input in inputs[value] { input < value and depends_on(inputs, input, other) }
+}

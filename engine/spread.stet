@@ -2,51 +2,37 @@
 // each path, which doubles it at every diamond. So this tracks which origins reach each value, 64
 // of them at a time, with a bit for each.
 
-import bitset { BitSet }
 import ./graph { Graph }
 import ./subsets { SubsetSums, batch_size }
+import ./wave { Direction, Wave }
 
 // For each value, the sum of its own rate and those of all that it depends on.
 pub fn to_dependents(graph: Graph, rates: [F64]) -> List<F64> {
-  spread(graph.dependents, rates, value => value)
+  spread(graph, :to_dependents, rates)
 }
 
 // For each value, the sum of its own rate and those of all that depend on it.
-pub fn to_inputs(graph: Graph, rates: [F64]) -> List<F64> {
-  spread(graph.inputs, rates, value => graph.size() - 1 - value)
-}
+pub fn to_inputs(graph: Graph, rates: [F64]) -> List<F64> { spread(graph, :to_inputs, rates) }
 
-// `turn` says when each value is visited. It has to be its own inverse, and each edge has to lead
-// to a later turn, so that all of a value's bits have arrived by then.
-inline fn spread(edges: [List<Size>], rates: [F64], turn: fn(Size) -> Size) -> List<F64> {
-  require rates.size == edges.size
+inline fn spread(graph: Graph, direction: Direction, rates: [F64]) -> List<F64> {
+  require rates.size == graph.size()
 
   var origins = List<Size>()
   for value, rate in rates {
     if rate > 0.0 { origins.push(value) }
   }
 
-  var totals = List.filled(rates.size, 0.0), reached_by = List.filled(rates.size, u64(0))
-  var waiting = BitSet.new()
-  for batch in origins.chunks(batch_size) {
+  var totals = List.filled(rates.size, 0.0), wave = Wave.new(graph)
+  for first in 0..origins.size by batch_size {
+    invariant wave.is_still(graph)
+
+    batch = origins[first..min(first + batch_size, origins.size)]
     sums = SubsetSums.of(batch.map(origin => rates[origin]))
-    for bit, origin in batch {
-      reached_by[origin] = u64(1) << bit
-      waiting.add(turn(origin))
-    }
+    wave.start(graph, direction, batch)
+    while wave.advance(graph, direction) is some((value, bits)) {
+      invariant wave.is_tidy(graph, direction)
 
-    var from: Size = 0
-    while waiting.first_from(from) is some(next) {
-      value = turn(next)
-      bits = replace(edit reached_by[value], 0)
       totals[value] += sums.sum(bits)
-      for target in edges[value] {
-        if reached_by[target] == 0 { waiting.add(turn(target)) }
-        reached_by[target] |= bits
-      }
-
-      waiting.remove(next)
-      from = next
     }
   }
 

@@ -16,6 +16,14 @@ test "a rate counts once at the far end of a hundred diamonds" {
   expect to_inputs(graph, only_first.reversed()).all(rate => rate == 3.0)
 }
 
+test "an input that's listed twice passes a rate on once" {
+  var graph = Graph.new()
+  graph.add([])
+  graph.add([0, 0])
+  expect to_dependents(graph, [3.0, 0.0]) == [3.0, 3.0]
+  expect to_inputs(graph, [0.0, 5.0]) == [5.0, 5.0]
+}
+
 // The rates are whole numbers, so their sums are exact in any order.
 test "it agrees with a search from each value, across several batches" (size: u8, seed: Int) {
   var rng = random.new(seed)

@@ -1,0 +1,101 @@
+// Why the value whose turn is first already has every bit that will reach it.
+
+part of wave
+
+proof fn first_in_turn_is_delivered(
+  before: Wave,
+  after: Wave,
+  graph: Graph,
+  direction: Direction,
+  value: Size,
+) {
+  require value < graph.size(), before.bits.size == graph.size(), after.bits.size == graph.size()
+  require before.bits[value] != 0
+  require every other in 0..graph.size() {
+    before.bits[other] == 0 or direction.turn(graph, value) <= direction.turn(graph, other)
+  }
+
+  require every other in 0..graph.size() {
+    after.bits[other]
+      == if other == value {
+        0
+      } else if direction.targets(graph, value).has(other) {
+        before.bits[other] | before.bits[value]
+      } else {
+        before.bits[other]
+      }
+  }
+
+  claim after.has_delivered(before, graph, direction, value, before.bits[value])
+
+  prove every other in 0..graph.size() {
+    every bit in 0..64 {
+      has_bit(after.bits[other], bit)
+        == (other != value
+          and (has_bit(before.bits[other], bit)
+            or (has_bit(before.bits[value], bit) and direction.targets(graph, value).has(other))))
+    }
+  } by {
+    joins_bits(before.bits[other], before.bits[value])
+    zero_has_no_bits()
+  }
+
+  zero_has_no_bits()
+  prove reaches(graph, direction, value, value)
+  prove every other in 0..graph.size() {
+    before.bits[other] == 0 or other == value or not reaches(graph, direction, other, value)
+  }
+
+  prove every bit in 0..64 {
+    has_bit(before.bits[value], bit) == before.will_bring(graph, direction, bit, value)
+  }
+
+  prove every other in 0..graph.size() {
+    every bit in 0..64 {
+      after.will_bring(graph, direction, bit, other)
+        == (other != value and before.will_bring(graph, direction, bit, other))
+    }
+  } by {
+    reaches_by_a_target(graph, direction, value, other)
+  }
+}
+
+proof fn reaches_by_a_target(graph: Graph, direction: Direction, origin: Size, value: Size) {
+  require origin < graph.size(), value < graph.size()
+  claim every target in direction.targets(graph, origin) {
+    target < graph.size() and target != origin
+  }
+
+  claim (origin != value and reaches(graph, direction, origin, value))
+    == any target in direction.targets(graph, origin) { reaches(graph, direction, target, value) }
+
+  if direction == :to_dependents { depends_by_a_dependent(graph, value, origin) }
+}
+
+// `depends_on` follows a chain from one end. This follows it from the other.
+proof fn depends_by_a_dependent(graph: Graph, value: Size, other: Size) {
+  require value < graph.size(), other < graph.size()
+  decreases value
+  claim (value != other and depends_on(graph.inputs, value, other))
+    == any dependent in graph.dependents[other] { depends_on(graph.inputs, value, dependent) }
+
+  prove every input in graph.inputs[value] {
+    (input != other and depends_on(graph.inputs, input, other))
+      == any dependent in graph.dependents[other] { depends_on(graph.inputs, input, dependent) }
+  } by {
+    depends_by_a_dependent(graph, input, other)
+  }
+}
+
+proof fn joins_bits(left: u64, right: u64) {
+  claim every bit in 0..64 {
+    has_bit(left | right, bit) == (has_bit(left, bit) or has_bit(right, bit))
+  }
+}
+
+proof fn adds_one_bit(bits: u64, at: Int) {
+  require 0 <= at < 64
+  claim every bit in 0..64 {
+    has_bit(bits | (u64(1) << at), bit) == (has_bit(bits, bit) or bit == at)
+  }
+}
