@@ -2,39 +2,152 @@
 // each path, which doubles it at every diamond. So this tracks which origins reach each value, 64
 // of them at a time, with a bit for each.
 
+part lemmas/spread
+
 import ./graph { Graph }
-import ./subsets { SubsetSums, batch_size }
-import ./wave { Direction, Wave }
+import ./subsets { SubsetSums, batch_size, lookups_add_the_terms, picks }
+import ./sums { are_floats_of, float_sum, is_amount, sum_of_batches, sum_of_runs, sum_of_terms }
+import ./wave { Direction, Wave, reaches }
 
 // For each value, the sum of its own rate and those of all that it depends on.
 pub fn to_dependents(graph: Graph, rates: [F64]) -> List<F64> {
+  claim result.size == graph.size() and every value, total in result {
+    identical(total, total_reaching(graph, :to_dependents, rates, value))
+  }
+
   spread(graph, :to_dependents, rates)
 }
 
 // For each value, the sum of its own rate and those of all that depend on it.
-pub fn to_inputs(graph: Graph, rates: [F64]) -> List<F64> { spread(graph, :to_inputs, rates) }
+pub fn to_inputs(graph: Graph, rates: [F64]) -> List<F64> {
+  claim result.size == graph.size() and every value, total in result {
+    identical(total, total_reaching(graph, :to_inputs, rates, value))
+  }
+
+  spread(graph, :to_inputs, rates)
+}
 
 inline fn spread(graph: Graph, direction: Direction, rates: [F64]) -> List<F64> {
   require rates.size == graph.size()
-
-  var origins = List<Size>()
-  for value, rate in rates {
-    if rate > 0.0 { origins.push(value) }
+  claim result.size == graph.size() and every value, total in result {
+    identical(total, total_reaching(graph, direction, rates, value))
   }
 
+  origins = find_origins(rates)
   var totals = List.filled(rates.size, 0.0), wave = Wave.new(graph)
-  for first in 0..origins.size by batch_size {
-    invariant wave.is_still(graph)
+  for number in 0..origins.size.ceil_div(batch_size) {
+    invariant wave.is_still(graph) and totals.size == graph.size()
+    invariant every value in 0..graph.size() {
+      identical(totals[value], sum_of_batches(arriving(graph, direction, rates, value), number))
+    }
 
+    first = number * batch_size
     batch = origins[first..min(first + batch_size, origins.size)]
-    sums = SubsetSums.of(batch.map(origin => rates[origin]))
+    batch_rates = batch.map(origin => rates[origin])
+    table = SubsetSums.of(batch_rates)
+    prove is_batch(rates, number, batch)
     wave.start(graph, direction, batch)
+    spec var visited = List<Size>()
     while wave.advance(graph, direction) is some((value, bits)) {
-      invariant wave.is_tidy(graph, direction)
+      invariant wave.is_tidy(graph, direction) and totals.size == graph.size()
+      invariant every other in 0..graph.size() {
+        every bit in 0..64 {
+          wave.will_bring(graph, direction, bit, other)
+            == (not visited.has(other) and is_reached(graph, direction, batch, bit, other))
+        }
+      }
 
-      totals[value] += sums.sum(bits)
+      invariant every other in 0..graph.size() {
+        identical(
+          totals[other],
+          sum_of_batches(
+            arriving(graph, direction, rates, other),
+            if visited.has(other) { number + 1 } else { number },
+          ),
+        )
+      }
+
+      proof some_bit_is_set(bits)
+      prove not visited.has(value)
+      proof bits_pick_the_terms(graph, direction, rates, number, batch, batch_rates, value, bits)
+      proof lookups_add_the_terms(
+        table,
+        bits,
+        batch_rates,
+        arriving(graph, direction, rates, value),
+        first,
+        8,
+      )
+      totals[value] += table.sum(bits)
+      spec visited = visited + [value]
+    }
+
+    prove every value in 0..graph.size() {
+      if not visited.has(value) {
+        identical(
+          totals[value],
+          sum_of_batches(arriving(graph, direction, rates, value), number + 1),
+        )
+      }
+    } by {
+      zero_has_no_bits()
+      batch_adds_nothing(graph, direction, rates, number, batch, value)
     }
   }
 
   totals
+}
+
+fn find_origins(rates: [F64]) -> List<Size> {
+  claim result.size == with_a_rate(rates).size
+    and every at, origin in result { origin == with_a_rate(rates)[at] and origin < rates.size }
+
+  var origins = List<Size>()
+  for value, rate in rates {
+    invariant origins == range_list(0, value).filter(each => rates[each] > 0.0)
+
+    if rate > 0.0 { origins.push(value) }
+  }
+
+  origins
+}
+
+// The sum has one term for each origin that reaches the value, however many paths lead there.
+pub spec fn total_reaching(graph: Graph, direction: Direction, rates: [F64], value: Int) -> F64 {
+  float_sum(arriving(graph, direction, rates, value))
+}
+
+// Each origin's rate if it reaches this value, and otherwise zero.
+spec fn arriving(graph: Graph, direction: Direction, rates: [F64], value: Int) -> [F64] {
+  with_a_rate(rates)
+    .map(origin => if reaches(graph, direction, origin, value) { rates[origin] } else { 0.0 })
+}
+
+spec fn with_a_rate(rates: [F64]) -> [Int] {
+  claim every origin in result { 0 <= origin < rates.size and rates[origin] > 0.0 }
+
+  range_list(0, rates.size).filter(value => rates[value] > 0.0)
+}
+
+// With whole numbers nothing is rounded, so a total is the ordinary sum over all that reach the
+// value.
+pub proof fn each_counts_once(
+  graph: Graph,
+  direction: Direction,
+  rates: [F64],
+  counts: [Size],
+  value: Int,
+) {
+  require are_floats_of(rates, counts)
+  claim total_reaching(graph, direction, rates, value)
+    == F64(range_list(0, counts.size)
+      .sum(origin => if reaches(graph, direction, origin, value) { counts[origin] } else { 0 }))
+
+  spec parts =
+    with_a_rate(rates).map(origin => count_reaching(graph, direction, counts, origin, value))
+  origins_have_every_count(graph, direction, rates, counts, value, rates.size)
+  prove parts.sum() == range_list(0, counts.size)
+    .sum(origin => count_reaching(graph, direction, counts, origin, value))
+  prove parts.sum() <= counts.sum()
+  sums.whole_numbers_add_exactly(arriving(graph, direction, rates, value), parts)
 }

@@ -1,0 +1,153 @@
+// Why adding up each batch's bits gives the sum of the rates that reach a value.
+
+part of spread
+
+// These are the origins in the batch with this number.
+spec fn is_batch(rates: [F64], number: Int, batch: [Size]) -> Bool {
+  origins = with_a_rate(rates)
+  number >= 0
+    and batch.size == min(64, origins.size - 64 * number)
+    and every bit in 0..batch.size { batch[bit] == origins[64 * number + bit] }
+}
+
+spec fn is_reached(
+  graph: Graph,
+  direction: Direction,
+  batch: [Size],
+  bit: Int,
+  value: Int,
+) -> Bool {
+  0 <= bit < batch.size and reaches(graph, direction, batch[bit], value)
+}
+
+proof fn terms_of_batch(
+  graph: Graph,
+  direction: Direction,
+  rates: [F64],
+  number: Int,
+  batch: [Size],
+  value: Int,
+) {
+  require is_batch(rates, number, batch)
+  claim every term in arriving(graph, direction, rates, value) { is_amount(term) }
+  claim every bit in 0..64 {
+    identical(
+      arriving(graph, direction, rates, value).get(64 * number + bit) else 0.0,
+      if is_reached(graph, direction, batch, bit, value) {
+        rates.get(batch[bit]) else 0.0
+      } else {
+        0.0
+      },
+    )
+  }
+}
+
+proof fn bits_pick_the_terms(
+  graph: Graph,
+  direction: Direction,
+  rates: [F64],
+  number: Int,
+  batch: [Size],
+  batch_rates: [F64],
+  value: Int,
+  bits: u64,
+) {
+  require is_batch(rates, number, batch), batch_rates.size == batch.size
+  require every bit in 0..batch.size { identical(batch_rates[bit], rates.get(batch[bit]) else 0.0) }
+  require every bit in 0..64 {
+    has_bit(bits, bit) == is_reached(graph, direction, batch, bit, value)
+  }
+
+  claim picks(bits, batch_rates, arriving(graph, direction, rates, value), 64 * number)
+
+  terms_of_batch(graph, direction, rates, number, batch, value)
+}
+
+// The wave never visits a value that none of the batch reaches.
+proof fn batch_adds_nothing(
+  graph: Graph,
+  direction: Direction,
+  rates: [F64],
+  number: Int,
+  batch: [Size],
+  value: Int,
+) {
+  require is_batch(rates, number, batch)
+  require every bit in 0..64 { not is_reached(graph, direction, batch, bit, value) }
+
+  spec terms = arriving(graph, direction, rates, value)
+  claim identical(sum_of_batches(terms, number + 1), sum_of_batches(terms, number))
+
+  terms_of_batch(graph, direction, rates, number, batch, value)
+  prove every at in 64 * number..64 * number + 64 { identical(terms.get(at) else 0.0, 0.0) } by {
+    prove not is_reached(graph, direction, batch, at - 64 * number, value)
+  }
+
+  runs_of_zeros(terms, 64 * number, 8)
+  sums.batches_are_an_amount(terms, number)
+}
+
+proof fn runs_of_zeros(terms: [F64], first: Int, count: Int) {
+  require every at in first..first + 8 * count { identical(terms.get(at) else 0.0, 0.0) }
+  claim identical(sum_of_runs(terms, first, count), 0.0)
+
+  if count > 0 {
+    runs_of_zeros(terms, first, count - 1)
+    terms_of_zero(terms, first + 8 * (count - 1), 8)
+  }
+}
+
+proof fn terms_of_zero(terms: [F64], first: Int, count: Int) {
+  require every at in first..first + count { identical(terms.get(at) else 0.0, 0.0) }
+  claim identical(sum_of_terms(terms, first, count), 0.0)
+
+  if count > 0 {
+    terms_of_zero(terms, first, count - 1)
+    zero_adds_nothing(sum_of_terms(terms, first, count - 1), terms.get(first + count - 1) else 0.0)
+  }
+}
+
+proof fn zero_adds_nothing(total: F64, term: F64) {
+  require is_amount(total), identical(term, 0.0)
+  claim identical(total + term, total)
+}
+
+proof fn some_bit_is_set(bits: u64) {
+  require bits != 0
+  claim any bit in 0..64 { has_bit(bits, bit) }
+}
+
+spec fn count_reaching(
+  graph: Graph,
+  direction: Direction,
+  counts: [Size],
+  origin: Int,
+  value: Int,
+) -> Size {
+  if reaches(graph, direction, origin, value) { counts.get(origin) else 0 } else { 0 }
+}
+
+proof fn origins_have_every_count(
+  graph: Graph,
+  direction: Direction,
+  rates: [F64],
+  counts: [Size],
+  value: Int,
+  end: Int,
+) {
+  require are_floats_of(rates, counts), 0 <= end <= rates.size
+
+  spec whole =
+    range_list(0, end).sum(origin => count_reaching(graph, direction, counts, origin, value))
+  claim 0 <= whole <= counts[..end].sum()
+  claim range_list(0, end)
+      .filter(origin => rates[origin] > 0.0)
+      .map(origin => count_reaching(graph, direction, counts, origin, value))
+      .sum()
+    == whole
+
+  if end > 0 {
+    origins_have_every_count(graph, direction, rates, counts, value, end - 1)
+    prove rates[end - 1] > 0.0 or counts[end - 1] == 0
+  }
+}
