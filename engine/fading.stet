@@ -47,6 +47,8 @@ pub fn Rate.record(edit self, count: Size, when: MonotonicTime, half_life: Perio
 // that's new can be compared with one that's old. That time is taken to be at least `warm_up`, or
 // one event in the first microsecond would stand for a million a second.
 pub fn Rate.per_second(self, now: MonotonicTime, half_life: Period, warm_up: Period) -> F64 {
+  claim identical(result, @predicted(now, half_life, warm_up))
+
   watched = max(max(now, @tally.latest) - @watched_since, warm_up)
   mean_life = half_life.float_seconds() / F64(2).ln()
   faded_seconds = -(-watched.float_seconds() / mean_life).expm1() * mean_life
@@ -79,6 +81,8 @@ pub fn MeanTime.record(edit self, took: Duration, when: MonotonicTime, half_life
 // The samples' weighted mean. If they weigh less than 1 together, the rest of that 1 goes to the
 // usual time. Returns none until there's a sample.
 pub fn MeanTime.seconds(self, now: MonotonicTime, half_life: Period) -> F64? {
+  claim identical(result, @predicted(now, half_life))
+
   weight = @tally.weight_at(now, half_life)
   if weight >= 1.0 { return @mean_seconds }
   usual = try @usual.seconds()
@@ -147,4 +151,25 @@ pub spec fn MeanTime.has_sampled(
   @tally.has_added(before.tally, 1.0, when, half_life)
     and identical(@mean_seconds, before.mean_seconds * (1.0 - share) + took.float_seconds() * share)
     and @usual.has_kept(before.usual, took, when)
+}
+
+// What's left of the events, divided by what's left of the seconds that were watched.
+pub spec fn Rate.predicted(self, now: MonotonicTime, half_life: Period, warm_up: Period) -> F64 {
+  watched = max(max(now - @watched_since, @tally.latest - @watched_since), warm_up)
+  @tally.left_at(now, half_life) / faded_span(watched, half_life)
+}
+
+// The integral of 2^(-age / half_life), over the ages up to `span`.
+spec fn faded_span(span: Duration, half_life: Period) -> F64 {
+  mean_life = half_life.float_seconds() / F64(2).ln()
+  -(-span.float_seconds() / mean_life).expm1() * mean_life
+}
+
+// The weighted mean counts for what's left of the samples, up to 1, and the usual time for the
+// rest.
+pub spec fn MeanTime.predicted(self, now: MonotonicTime, half_life: Period) -> F64? {
+  weight = @tally.left_at(now, half_life)
+  if weight >= 1.0 { return @mean_seconds }
+  usual = @usual.mean_without_slowest() else return none
+  usual + weight * (@mean_seconds - usual)
 }

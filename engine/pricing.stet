@@ -7,7 +7,7 @@
 import ./decide { Micros, Price, TooCostly, max_micros }
 import ./fading { MeanTime, Period, Rate }
 import ./graph { Graph, Mode }
-import ./spread
+import ./spread { total_reaching }
 
 pub type Cost = Duration where it >= 0s
 pub type Weight = F64 where it.is_finite() and it >= 0.0
@@ -57,6 +57,10 @@ pub fn traffic(
   settings: Settings,
   now: MonotonicTime,
 ) -> List<Traffic> {
+  claim result.size == graph.size() and every value, each in result {
+    identical(each, predicted_traffic(graph, usages, settings, now, value))
+  }
+
   reads = spread.to_inputs(
     graph,
     usages.map(usage => usage.reads.per_second(now, settings.half_life, settings.warm_up)),
@@ -75,6 +79,9 @@ pub fn price(
   settings: Settings,
   now: MonotonicTime,
 ) -> Price fails TooCostly {
+  spec predicted = predicted_price(usage, traffic, mode, settings, now)
+  claim if succeeds { predicted == result } else { predicted is none }
+
   compute = usage.computes.seconds(now, settings.half_life) else usage.compute_guess.float_seconds()
   update = usage.updates.seconds(now, settings.half_life) else compute
   horizon = settings.horizon.float_seconds()
@@ -116,4 +123,57 @@ pub spec fn Usage.is_new(
     and @writes.is_new(now)
     and @computes.is_new()
     and @updates.is_new()
+}
+
+// A value is needed by the reads of all that depend on it, and changed by the writes to all that it
+// depends on.
+pub spec fn predicted_traffic(
+  graph: Graph,
+  usages: [Usage],
+  settings: Settings,
+  now: MonotonicTime,
+  value: Int,
+) -> Traffic {
+  reads = usages.map(usage => usage.reads.predicted(now, settings.half_life, settings.warm_up))
+  writes = usages.map(usage => usage.writes.predicted(now, settings.half_life, settings.warm_up))
+  Traffic {
+    reads: total_reaching(graph, :to_inputs, reads, value),
+    changes: total_reaching(graph, :to_dependents, writes, value),
+  }
+}
+
+// The README's formulas. It's none if a Duration couldn't hold one of them.
+pub spec fn predicted_price(
+  usage: Usage,
+  traffic: Traffic,
+  mode: Mode,
+  settings: Settings,
+  now: MonotonicTime,
+) -> Price? {
+  compute =
+    usage.computes.predicted(now, settings.half_life) else usage.compute_guess.float_seconds()
+  update = usage.updates.predicted(now, settings.half_life) else compute
+  computations = if not settings.keeps_results {
+    traffic.reads
+  } else if traffic.changes == 0.0 {
+    0.0
+  } else {
+    traffic.reads * (traffic.changes / (traffic.reads + traffic.changes))
+  }
+
+  horizon = settings.horizon.float_seconds()
+  overhead = usage.switch_overhead.float_seconds()
+  Price {
+    eager: try rounded(traffic.changes * horizon * update),
+    on_demand: try rounded(computations * horizon * compute * settings.wait_weight),
+    switching: try rounded(overhead + if mode.other == :eager { compute } else { 0.0 }),
+  }
+}
+
+spec fn rounded(seconds: F64) -> Micros? {
+  claim if 0.0 <= seconds <= 1e12 {
+    result is some(micros) and (F64(micros) - seconds * 1e6).abs() <= 0.5 + seconds * 1e-9
+  }
+
+  (seconds * 1e6).round().to_int(0, 1 << 60)
 }

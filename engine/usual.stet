@@ -29,12 +29,23 @@ pub fn UsualTime.record(edit self, took: Duration, when: MonotonicTime) {
 // The plain mean without the single slowest sample, unless that's the only one. Returns none until
 // there's a sample.
 pub fn UsualTime.seconds(self) -> F64? {
+  claim identical(result, @mean_without_slowest())
+
   slowest = (try @samples.max_by(sample => sample.took)).took
   if @samples.size == 1 { return slowest.float_seconds() }
 
   // The sum is exact. In a float, a huge stall would round the others away.
   micros = @samples.sum(sample => i128(sample.took.micros())) - slowest.micros()
   F64(micros) / 1e6 / F64(@samples.size - 1)
+}
+
+pub spec fn UsualTime.mean_without_slowest(self) -> F64? {
+  micros = @samples.map(sample => sample.took.micros())
+  match micros.size {
+    0 => none
+    1 => @samples[0].took.float_seconds()
+    else => F64(i128(micros.sum() - (micros.max() else 0))) / 1e6 / F64(micros.size - 1)
+  }
 }
 
 pub spec fn UsualTime.is_empty(self) -> Bool { @samples.is_empty() }
