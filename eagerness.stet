@@ -3,7 +3,7 @@
 
 pub module
 
-import ./engine/decide { Price, is_cheapest, running_cost, switching_cost }
+import ./engine/decide { Price, can_be_added_up, is_cheapest, running_cost, switching_cost }
 import ./engine/fading
 import ./engine/graph { Graph, Pinned, Switch, Unsound }
 import ./engine/order { after }
@@ -284,9 +284,16 @@ pub fn Planner.plan(self, now: MonotonicTime) -> Plan fails Problem {
     result.steps.is_empty() or result.saving > result.switching_cost
   }
 
+  claim if succeeds { @is_best(result, now) }
+
+  // No value is switched before it has been watched for the whole warm-up.
   claim if succeeds {
-    @prices(now) returns prices and @is_best(result, prices, now)
+    every step in result.steps {
+      @numbers.has(step.name) and now - @usage(step.name).added >= @settings.warm_up
+    }
   }
+
+  claim if @costs_fit(now) { succeeds } else { fails :too_costly }
 
   decision = decide.decide(@graph, @warming_up(now), @prices(now)) catch decide.TooCostly(_) {
     fail :too_costly
@@ -387,12 +394,23 @@ pub fn Planner.unpin(edit self, name: Str) fails Problem {
 
 // Says which values are too new for their rates to be trusted.
 fn Planner.warming_up(self, now: MonotonicTime) -> List<Bool> {
+  claim result == @too_new(now)
+
   @usages.map(usage => now - usage.added < @settings.warm_up)
 }
 
 fn Planner.prices(self, now: MonotonicTime) -> List<Price> fails Problem {
+  claim if @has_every_price(now) {
+    succeeds and result == @predicted_prices(now)
+  } else {
+    fails :too_costly
+  }
+
   var prices = List<Price>()
   for value, traffic in pricing.traffic(@graph, @usages, @settings, now) {
+    invariant prices.size == value
+      and every done in 0..value { @predicted_price(done, now) == prices[done] }
+
     prices.push(@price(value, traffic, now))
   }
 
@@ -434,10 +452,48 @@ spec fn Planner.can_take(self, steps: [Step]) -> Bool {
   (every step in steps { @numbers.has(step.name) }) and is_allowed_order(@graph, @switches(steps))
 }
 
-// The plan leads to the cheapest boundary at these prices, and says what it saves and costs.
-spec fn Planner.is_best(self, plan: Plan, prices: [Price], now: MonotonicTime) -> Bool {
+spec fn Planner.predicted_traffic(self, value: Int, now: MonotonicTime) -> Traffic {
+  pricing.predicted_traffic(@graph, @usages, @settings, now, value)
+}
+
+// It's none if a Duration couldn't hold it.
+spec fn Planner.predicted_price(self, value: Int, now: MonotonicTime) -> Price? {
+  if not (0 <= value < @names.size) { return none }
+  pricing.predicted_price(
+    @usages[value],
+    @predicted_traffic(value, now),
+    @graph.modes[value],
+    @settings,
+    now,
+  )
+}
+
+spec fn Planner.has_every_price(self, now: MonotonicTime) -> Bool {
+  every value in 0..@names.size { @predicted_price(value, now) is not none }
+}
+
+// This only means something if `has_every_price`.
+spec fn Planner.predicted_prices(self, now: MonotonicTime) -> [Price] {
+  range_list(0, @names.size)
+    .map(value => @predicted_price(value, now) else Price { eager: 0, on_demand: 0, switching: 0 })
+}
+
+spec fn Planner.costs_fit(self, now: MonotonicTime) -> Bool {
+  @has_every_price(now) and can_be_added_up(@predicted_prices(now))
+}
+
+// For each value, whether its warm-up ends after `now`. In microseconds, the sum can't be cut
+// short.
+spec fn Planner.too_new(self, now: MonotonicTime) -> [Bool] {
+  @usages.map(usage => (usage.added - now).micros() + @settings.warm_up.micros() > 0)
+}
+
+// The plan leads to the cheapest boundary at the predicted prices, and says what it saves and
+// costs.
+spec fn Planner.is_best(self, plan: Plan, now: MonotonicTime) -> Bool {
+  prices = @predicted_prices(now)
   modes = after(@graph.modes, @switches(plan.steps))
-  is_cheapest(@graph, @warming_up(now), prices, modes)
+  is_cheapest(@graph, @too_new(now), prices, modes)
     and plan.saving.micros() == running_cost(prices, @graph.modes) - running_cost(prices, modes)
     and plan.switching_cost.micros() == switching_cost(prices, @graph.modes, modes)
 }

@@ -27,7 +27,11 @@ pub data TooCostly {}
 // and those that are held stay as they are.
 pub fn decide(graph: Graph, is_held: [Bool], prices: [Price]) -> Decision fails TooCostly {
   require is_held.size == graph.size(), prices.size == graph.size()
-  claim fails == (prices.sum(dearest) > max_micros)
+  claim succeeds == can_be_added_up(prices)
+  claim if succeeds {
+    every switch in result.switches { is_held.get(switch.value) == false }
+  }
+
   claim if succeeds { is_allowed_order(graph, result.switches) }
   claim if succeeds {
     result.switches.is_empty() or result.saving > result.switching_cost
@@ -121,6 +125,11 @@ fn Price.of(self, mode: Mode) -> Micros {
 }
 
 fn dearest(price: Price) -> i128 { i128(max(price.eager, price.on_demand)) + price.switching }
+
+// A Duration could hold the total, even if every value switched and was in its dearer mode.
+pub spec fn can_be_added_up(prices: [Price]) -> Bool {
+  prices.sum(price => max(price.eager, price.on_demand) + price.switching) <= 1 << 60
+}
 
 // The modes are sound, keep every pin, and leave the held values as they are.
 pub spec fn is_option(graph: Graph, is_held: [Bool], modes: [Mode]) -> Bool {

@@ -44,7 +44,7 @@ pub spec fn UsualTime.mean_without_slowest(self) -> F64? {
   match micros.size {
     0 => none
     1 => @samples[0].took.float_seconds()
-    else => F64(i128(micros.sum() - (micros.max() else 0))) / 1e6 / F64(micros.size - 1)
+    else => F64(try i128.of(micros.sum() - (try micros.max()))) / 1e6 / F64(micros.size - 1)
   }
 }
 

@@ -95,6 +95,20 @@ test "a new value isn't switched until it has warmed up" {
   expect names(planner.plan(now + 1m)) == ["digest"]
 }
 
+test "a new value also holds those that it would have to switch with" {
+  start = Clock.monotonic()
+  now = start + 1m
+  var planner = Planner.new(steady)
+  planner.add_source("posts", start)
+  planner.add_derived("ranked", ["posts"], start, compute_time: 10ms)
+  planner.add_derived("feed", ["ranked"], now, compute_time: 1ms)
+  planner.apply(Step { name: "ranked", to: :eager })
+  planner.apply(Step { name: "feed", to: :eager })
+  planner.record_write("posts", now, 1_000)
+  expect planner.plan(now + 1m - 1us) == nothing
+  expect names(planner.plan(now + 1m)) == ["feed", "ranked"]
+}
+
 test "a value that keeps its result only turns eager to spare its readers the wait" {
   (patient, now) = watched(1_000, 100, Settings { ..steady, keeps_results: true })
   expect patient.plan(now) == nothing
