@@ -258,9 +258,24 @@ pub fn Planner.record_update(edit self, name: Str, when: MonotonicTime, took: Co
 
 // Returns the rates and prices of the derived values, in the order that they were added.
 pub fn Planner.estimates(self, now: MonotonicTime) -> List<Estimate> fails Problem {
+  spec derived = @derived_below(@names.size)
+  claim if every value in derived { @predicted_price(value, now) is not none } {
+    succeeds
+  } else {
+    fails :too_costly
+  }
+
+  claim if succeeds {
+    result.size == derived.size and every at, value in derived { @shows(result[at], value, now) }
+  }
+
   var estimates = List<Estimate>()
   for value, traffic in pricing.traffic(@graph, @usages, @settings, now) {
+    invariant estimates.size == @derived_below(value).size
+      and every at, each in @derived_below(value) { @shows(estimates[at], each, now) }
+
     if @is_source[value] { continue }
+    prove derived.has(value)
     price = @price(value, traffic, now)
     estimates.push(Estimate {
       name: @names[value],
@@ -480,6 +495,23 @@ spec fn Planner.predicted_prices(self, now: MonotonicTime) -> [Price] {
 
 spec fn Planner.costs_fit(self, now: MonotonicTime) -> Bool {
   @has_every_price(now) and can_be_added_up(@predicted_prices(now))
+}
+
+// The estimate has this value's rates, and the prices that a plan uses for it.
+spec fn Planner.shows(self, estimate: Estimate, value: Int, now: MonotonicTime) -> Bool {
+  price = @predicted_price(value, now) else return false
+  traffic = @predicted_traffic(value, now)
+  estimate.name == @names[value]
+    and estimate.mode == @graph.modes[value]
+    and identical(estimate.reads_per_second, traffic.reads)
+    and identical(estimate.changes_per_second, traffic.changes)
+    and estimate.eager_price.micros() == price.eager
+    and estimate.on_demand_price.micros() == price.on_demand
+    and estimate.switching_cost.micros() == price.switching
+}
+
+spec fn Planner.derived_below(self, end: Int) -> [Int] {
+  range_list(0, end).filter(value => @is_source.get(value) == false)
 }
 
 // For each value, whether its warm-up ends after `now`. In microseconds, the sum can't be cut

@@ -146,6 +146,7 @@ test "each plan saves what it says, and no boundary would have done better" (see
 
     allowed = boundaries(values)
     before = copy modes
+    estimates = planner.estimates(now)
     plan = planner.plan(now)
     for step in plan.steps {
       planner.apply(step)
@@ -153,6 +154,16 @@ test "each plan saves what it says, and no boundary would have done better" (see
       expect allowed.has(modes)
     }
 
+    // The estimates explain the plan.
+    var shown_saving = 0s, shown_switching = 0s
+    for estimate in estimates {
+      if planner.mode(estimate.name) == estimate.mode { continue }
+      eager_saves = estimate.on_demand_price - estimate.eager_price
+      shown_saving += if estimate.mode == :on_demand { eager_saves } else { -eager_saves }
+      shown_switching += estimate.switching_cost
+    }
+
+    expect (plan.saving, plan.switching_cost) == (shown_saving, shown_switching)
     for at, each in modes { expect planner.mode("{at}") == each }
     expect plan.saving == work(values, before, events) - work(values, modes, events)
     expect plan.switching_cost == switching(values, before, modes)
