@@ -1,6 +1,8 @@
 // Rates and means in which a report counts half as much with each half-life that passes.
 
-import ./usual { UsualTime }
+part lemmas/fading
+
+import ./usual { Seconds, UsualTime }
 
 pub type Period = Duration where it > 0s
 
@@ -57,7 +59,7 @@ pub fn Rate.per_second(self, now: MonotonicTime, half_life: Period, warm_up: Per
 
 // How long something takes. Old samples give way to new ones, or to the usual time if none come. A
 // value gets no samples for the mode that it has left, so a stall has to fade without their help.
-pub type MeanTime { tally: Tally, mean_seconds: F64, usual: UsualTime }
+pub type MeanTime { tally: Tally, mean_seconds: Seconds, usual: UsualTime }
 
 pub fn MeanTime.new() -> MeanTime {
   claim result.is_new()
@@ -172,4 +174,21 @@ pub spec fn MeanTime.predicted(self, now: MonotonicTime, half_life: Period) -> F
   if weight >= 1.0 { return @mean_seconds }
   usual = @usual.mean_without_slowest() else return none
   usual + weight * (@mean_seconds - usual)
+}
+
+// What's left of the samples' weight.
+pub spec fn MeanTime.weight_left(self, now: MonotonicTime, half_life: Period) -> F64 {
+  @tally.left_at(now, half_life)
+}
+
+// How many samples the usual time has.
+pub spec fn MeanTime.count(self) -> Int { @usual.count() }
+
+// Both have had samples at the same moments, and only the slowest may have taken longer here.
+pub spec fn MeanTime.only_stalls_longer(self, mild: MeanTime, stall: Duration) -> Bool {
+  identical(@tally, mild.tally) and @usual.only_stalls_longer(mild.usual, stall)
+}
+
+pub spec fn MeanTime.has_the_samples_of(self, other: MeanTime) -> Bool {
+  identical(@usual, other.usual)
 }

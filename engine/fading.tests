@@ -67,3 +67,22 @@ test "a sample too old to count leaves the mean alone, and the next after a long
   mean.record(5s, start + 1000h, 1s)
   expect mean.seconds(start + 1000h, 1s) == 5.0
 }
+
+// The proofs can't follow `exp2`, so they don't show that a mean stays within `Seconds`.
+test "a time is never outside its samples, however extreme they are" (
+  samples: List<(Duration, MonotonicTime)>,
+  now: MonotonicTime,
+  half_life: Period,
+) {
+  var mean = MeanTime.new()
+  for (took, when) in samples { mean.record(took, when, half_life) }
+  times = samples.map(((took, _)) => took.float_seconds())
+  match mean.seconds(now, half_life) {
+    some(seconds) => {
+      rounding = 1e-12 * times.sum(time => time.abs())
+      expect times.any(time => time - rounding <= seconds)
+      expect times.any(time => time + rounding >= seconds)
+    }
+    none => expect samples.is_empty()
+  }
+}

@@ -4,6 +4,8 @@
 // them up. If it's eager then so is all that it depends on, so every write up there reaches it. If
 // it's on demand then so is all that depends on it, so every read down there reaches it.
 
+part lemmas/pricing
+
 import ./decide { Micros, Price, TooCostly, max_micros }
 import ./fading { MeanTime, Period, Rate }
 import ./graph { Graph, Mode }
@@ -153,20 +155,25 @@ pub spec fn predicted_price(
   compute =
     usage.computes.predicted(now, settings.half_life) else usage.compute_guess.float_seconds()
   update = usage.updates.predicted(now, settings.half_life) else compute
-  computations = if not settings.keeps_results {
+  horizon = settings.horizon.float_seconds()
+  overhead = usage.switch_overhead.float_seconds()
+  Price {
+    eager: try rounded(traffic.changes * horizon * update),
+    on_demand: try rounded(
+      predicted_computations(traffic, settings) * horizon * compute * settings.wait_weight
+    ),
+    switching: try rounded(overhead + if mode.other == :eager { compute } else { 0.0 }),
+  }
+}
+
+// A kept result is only computed for a read that follows a change.
+spec fn predicted_computations(traffic: Traffic, settings: Settings) -> F64 {
+  if not settings.keeps_results {
     traffic.reads
   } else if traffic.changes == 0.0 {
     0.0
   } else {
     traffic.reads * (traffic.changes / (traffic.reads + traffic.changes))
-  }
-
-  horizon = settings.horizon.float_seconds()
-  overhead = usage.switch_overhead.float_seconds()
-  Price {
-    eager: try rounded(traffic.changes * horizon * update),
-    on_demand: try rounded(computations * horizon * compute * settings.wait_weight),
-    switching: try rounded(overhead + if mode.other == :eager { compute } else { 0.0 }),
   }
 }
 

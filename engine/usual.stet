@@ -1,6 +1,12 @@
 // How long something usually takes, judged so that one stall makes no difference.
 
+part lemmas/usual
+
 const max_samples = 16
+
+// A mean of Durations, the longest of which is about 1.15e12 seconds. This rules out NaN and
+// infinity, which would never fade.
+pub type Seconds = F64 where it.abs() <= 2e12
 
 type Sample { took: Duration, when: MonotonicTime }
 
@@ -28,7 +34,7 @@ pub fn UsualTime.record(edit self, took: Duration, when: MonotonicTime) {
 
 // The plain mean without the single slowest sample, unless that's the only one. Returns none until
 // there's a sample.
-pub fn UsualTime.seconds(self) -> F64? {
+pub fn UsualTime.seconds(self) -> Seconds? {
   claim identical(result, @mean_without_slowest())
 
   slowest = (try @samples.max_by(sample => sample.took)).took
@@ -39,13 +45,11 @@ pub fn UsualTime.seconds(self) -> F64? {
   F64(micros) / 1e6 / F64(@samples.size - 1)
 }
 
-pub spec fn UsualTime.mean_without_slowest(self) -> F64? {
+pub spec fn UsualTime.mean_without_slowest(self) -> Seconds? {
   micros = @samples.map(sample => sample.took.micros())
-  match micros.size {
-    0 => none
-    1 => @samples[0].took.float_seconds()
-    else => F64(try i128.of(micros.sum() - (try micros.max()))) / 1e6 / F64(micros.size - 1)
-  }
+  slowest = try micros.max()
+  if micros.size == 1 { return Seconds.of(@samples[0].took.float_seconds()) }
+  Seconds.of(F64(try i128.of(micros.sum() - slowest)) / 1e6 / F64(micros.size - 1))
 }
 
 pub spec fn UsualTime.is_empty(self) -> Bool { @samples.is_empty() }
@@ -71,15 +75,15 @@ pub proof fn slowest_is_ignored(mild: UsualTime, severe: UsualTime, at: Size, st
   claim identical(severe.seconds(), mild.seconds())
 }
 
-// If the samples up to `when` are just those before `at`, filtering by `when` cuts the list there.
-proof fn splits_at(samples: [Sample], when: MonotonicTime, at: Int) {
-  require 0 <= at <= samples.size
-  require every sample in samples[..at] { sample.when <= when }
-  require every sample in samples[at..] { sample.when > when }
-  claim samples.filter(sample => sample.when <= when) == samples[..at]
-  claim samples.filter(sample => sample.when > when) == samples[at..]
-
-  filter_join(samples[..at], samples[at..], sample => sample.when > when)
-  filter_all(samples[..at], sample => sample.when <= when)
-  filter_none(samples[at..], sample => sample.when <= when)
+// The samples are those of `mild`, where none is slower than `stall`, but one that took just that
+// long there may have taken longer here.
+pub spec fn UsualTime.only_stalls_longer(self, mild: UsualTime, stall: Duration) -> Bool {
+  mild.is_at_most(stall)
+    and any at in -1..@samples.size { differ_at(mild.samples, @samples, at, stall) }
 }
+
+pub spec fn UsualTime.is_at_most(self, limit: Duration) -> Bool {
+  every sample in @samples { sample.took <= limit }
+}
+
+pub spec fn UsualTime.count(self) -> Int { @samples.size }
