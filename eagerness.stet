@@ -92,6 +92,18 @@ pub type Planner {
   // A source is always fresh, so it counts as a value that's pinned to eager.
   claim every value, is_source in @is_source { not is_source or @graph.pins[value] == :eager }
 
+  // A source takes no time, and a derived value is never written.
+  claim every value, usage in @usages {
+    if @is_source[value] {
+      usage.computes.is_new()
+        and usage.updates.is_new()
+        and usage.compute_guess == 0s
+        and usage.switch_overhead == 0s
+    } else {
+      usage.writes.is_new(usage.added)
+    }
+  }
+
   // These also cover any method that's added later.
   claim every pub method {
     @has_every_value_of(old self) and identical(@settings, old @settings)
@@ -173,6 +185,8 @@ pub fn Planner.add_derived(
 
 fn Planner.add(edit self, name: Str, take inputs: List<Size>, take usage: Usage) -> Size
     fails Problem {
+  proved require usage.writes.is_new(usage.added)
+
   if @numbers.has(name) { fail :name_in_use(name) }
   value = @graph.size()
   @graph.add(inputs)

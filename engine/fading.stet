@@ -2,6 +2,7 @@
 
 part lemmas/fading
 
+import cost
 import ./usual { Seconds, UsualTime }
 
 pub type Period = Duration where it > 0s
@@ -40,6 +41,8 @@ pub fn Rate.new(now: MonotonicTime) -> Rate {
 
 pub fn Rate.record(edit self, count: Size, when: MonotonicTime, half_life: Period) {
   claim @has_counted(old self, count, when, half_life)
+  claim cost.steps() <= 100
+  claim never allocates
 
   @tally.add(F64(count), when, half_life)
   @watched_since = min(@watched_since, when)
@@ -73,6 +76,7 @@ pub fn MeanTime.new() -> MeanTime {
 
 pub fn MeanTime.record(edit self, took: Duration, when: MonotonicTime, half_life: Period) {
   claim @has_sampled(old self, took, when, half_life)
+  claim cost.steps() <= 200
 
   added = @tally.add(1.0, when, half_life)
   share = added / @tally.weight
