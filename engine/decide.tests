@@ -83,3 +83,28 @@ test "it agrees with trying every boundary" (seed: Int) {
     expect (running + switching, count) <= (its_running + its_switching, its_count)
   }
 }
+
+// The search isn't proved, and `decide` panics if its cut fails the check.
+test "the search passes its check on larger graphs, with held values and prices of any size" (
+  size: u8,
+  seed: Int,
+) {
+  var rng = random.new(seed)
+  graph = samples.random_graph(edit rng, size)
+  held_share = rng.float() * rng.float()
+  is_held = List.filled_by(size, _ => rng.chance(held_share))
+
+  // The largest leave the total just inside a Duration.
+  limit = 1 + max_micros / (2 * max(graph.size(), 1))
+  narrowing = 1 + rng.below(60)
+  prices = List.filled_by(size, _ => Price {
+    eager: rng.below(limit) >> rng.below(narrowing),
+    on_demand: rng.below(limit) >> rng.below(narrowing),
+    switching: rng.below(limit) >> rng.below(60),
+  })
+
+  decision = decide(graph, is_held, prices)
+  (running, switching, _) = costs(prices, graph.modes, samples.follow(graph, decision.switches))
+  expect decision.saving == costs(prices, graph.modes, graph.modes).0 - running
+  expect decision.switching_cost == switching
+}

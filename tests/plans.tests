@@ -128,3 +128,14 @@ test "costs beyond a Duration are refused, whether alone or in total" {
   (planner, now) = watched(each(1 << 56, 110_000_000_000_000), 0)
   expect planner.plan(now) fails :too_costly
 }
+
+test "costs that come to exactly the longest Duration are accepted" {
+  half = 1us * (1 << 59)
+  now = Clock.monotonic()
+  var planner = Planner.new()
+  planner.add_derived("first", [], now, compute_time: 0s, switch_overhead: half)
+  planner.add_derived("second", [], now, compute_time: 0s, switch_overhead: half)
+  expect planner.plan(now) == nothing
+  planner.add_derived("third", [], now, compute_time: 1us)
+  expect planner.plan(now) fails :too_costly
+}
