@@ -530,6 +530,8 @@ spec fn Planner.shows(self, estimate: Estimate, value: Int, now: MonotonicTime) 
 }
 
 spec fn Planner.derived_below(self, end: Int) -> [Int] {
+  claim every value in 0..end { result.has(value) == (@is_source.get(value) == false) }
+
   range_list(0, end).filter(value => @is_source.get(value) == false)
 }
 

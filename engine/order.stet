@@ -17,7 +17,6 @@ pub fn switches_for(graph: Graph, values: [Size]) -> List<Switch> {
   claim if values.all_distinct(value => value) { result.all_distinct(switch => switch.value) }
 
   ascending = values.sorted()
-  proof permutation_distinct(ascending, values, value => value)
   var switches = List<Switch>()
   for at, value in reverse ascending {
     invariant every switch in switches { ascending[at..].has(switch.value) }
@@ -36,8 +35,6 @@ pub fn switches_for(graph: Graph, values: [Size]) -> List<Switch> {
     invariant every switch in switches {
       graph.modes[switch.value] == :eager or ascending[..at].has(switch.value)
     }
-
-    invariant if values.all_distinct(each => each) { switches.all_distinct(switch => switch.value) }
 
     // A value's inputs have lower numbers, so any that had to turn eager already have.
     invariant is_safe_order(graph.inputs, graph.modes, switches)

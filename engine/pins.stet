@@ -140,7 +140,6 @@ proof fn dragged_values_must_switch(graph: Graph, value: Size, mode: Mode, switc
       switches.size <= rival.size
     }
   } by {
-    prove is_sound(graph.inputs, after(graph.modes, rival[..rival.size]))
     prove every switch in switches { rival.map(each => each.value).has(switch.value) } by {
       only_switches_change_modes(graph.modes, rival, switch.value)
     }

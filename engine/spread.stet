@@ -36,7 +36,7 @@ inline fn spread(graph: Graph, direction: Direction, rates: [F64]) -> List<F64> 
   origins = find_origins(rates)
   var totals = List.filled(rates.size, 0.0), wave = Wave.new(graph)
   for number in 0..origins.size.ceil_div(batch_size) {
-    invariant wave.is_still(graph) and totals.size == graph.size()
+    // Each total has the terms of the batches so far.
     invariant every value in 0..graph.size() {
       identical(totals[value], sum_of_batches(arriving(graph, direction, rates, value), number))
     }
@@ -49,7 +49,7 @@ inline fn spread(graph: Graph, direction: Direction, rates: [F64]) -> List<F64> 
     wave.start(graph, direction, batch)
     spec var visited = List<Size>()
     while wave.advance(graph, direction) is some((value, bits)) {
-      invariant wave.is_tidy(graph, direction) and totals.size == graph.size()
+      // A value is either still waiting for all of this batch's bits, or has had their terms added.
       invariant every other in 0..graph.size() {
         every bit in 0..64 {
           wave.will_bring(graph, direction, bit, other)
@@ -67,7 +67,6 @@ inline fn spread(graph: Graph, direction: Direction, rates: [F64]) -> List<F64> 
         )
       }
 
-      proof some_bit_is_set(bits)
       prove not visited.has(value)
       proof bits_pick_the_terms(graph, direction, rates, number, batch, batch_rates, value, bits)
       proof lookups_add_the_terms(

@@ -20,9 +20,7 @@ pub fn SubsetSums.of(rates: [F64]) -> SubsetSums {
 
     edit row = by_byte[at / 8]
     bit = 1 << (at % 8)
-    spec first = 8 * (at / 8)
     spec before = row
-    prove is_row(before, rates, first, at % 8)
     for lower_bits in 0..bit {
       invariant every bits in 0..bit { identical(row[bits], before[bits]) }
       invariant every bits in bit..bit + lower_bits {
@@ -31,8 +29,6 @@ pub fn SubsetSums.of(rates: [F64]) -> SubsetSums {
 
       row[bit + lower_bits] = row[lower_bits] + rate
     }
-
-    prove is_row(row, rates, first, at % 8 + 1)
   }
 
   SubsetSums { by_byte }
@@ -42,11 +38,7 @@ pub fn SubsetSums.sum(self, bits: u64) -> F64 {
   claim identical(result, @sum_of_bytes(bits, 8))
 
   var total = 0.0
-  for at, byte in bits.le_bytes() {
-    invariant identical(total, @sum_of_bytes(bits, at))
-
-    total += @by_byte[at][byte]
-  }
+  for at, byte in bits.le_bytes() { total += @by_byte[at][byte] }
 
   total
 }

@@ -87,7 +87,6 @@ proof fn terms_add_exactly(terms: [F64], counts: [Size], first: Int, count: Int)
   if count > 0 {
     spec last = first + count - 1
     terms_add_exactly(terms, counts, first, count - 1)
-    prove sum_before(counts, last + 1) == sum_before(counts, last) + (counts.get(last) else 0)
     adds_exactly(
       sum_of_terms(terms, first, count - 1),
       terms.get(last) else 0.0,
@@ -104,7 +103,6 @@ proof fn adds_exactly(left: F64, right: F64, part: Int, whole: Int) {
 
   spec rest = whole - part
   prove F64(part) + F64(rest) == F64(part + rest)
-  prove left + right == F64(part) + F64(rest)
 }
 
 pub proof fn batches_are_an_amount(terms: [F64], count: Int) {

@@ -55,14 +55,12 @@ pub inline fn Wave.start(edit self, graph: Graph, direction: Direction, batch: [
 
   @next_turn = 0
   for at, origin in batch {
-    invariant @is_tidy(graph, direction) and @next_turn == 0
     invariant every value in 0..graph.size() {
       every bit in 0..64 {
         has_bit(@bits[value], bit) == (bit < at and batch[bit] == value)
       }
     }
 
-    proof adds_one_bit(@bits[origin], at)
     @send(graph, direction, origin, u64(1) << at)
   }
 }
@@ -77,10 +75,7 @@ pub inline fn Wave.advance(edit self, graph: Graph, direction: Direction) -> (Si
   }
 
   spec before = self
-  turn = @waiting.first_from(@next_turn) else {
-    prove every value in 0..graph.size() { not @waiting.has(direction.turn(graph, value)) }
-    return none
-  }
+  turn = @waiting.first_from(@next_turn) else return none
 
   value = direction.turn(graph, turn)
   bits = replace(edit @bits[value], 0)
@@ -92,7 +87,6 @@ pub inline fn Wave.advance(edit self, graph: Graph, direction: Direction) -> (Si
   }
 
   for at, target in targets {
-    invariant @is_tidy(graph, direction) and @next_turn == turn + 1
     invariant every other in 0..graph.size() {
       @bits[other]
         == if other == value {
@@ -106,10 +100,6 @@ pub inline fn Wave.advance(edit self, graph: Graph, direction: Direction) -> (Si
 
     // A target may be listed twice, and the second time changes nothing.
     prove (before.bits[target] | bits) | bits == before.bits[target] | bits by bits
-    prove target != value and @bits[target] | bits == before.bits[target] | bits
-    prove every other in 0..graph.size() {
-      targets[..at + 1].has(other) == (other == target or targets[..at].has(other))
-    }
 
     @send(graph, direction, target, bits)
   }

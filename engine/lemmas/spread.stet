@@ -20,28 +20,6 @@ spec fn is_reached(
   0 <= bit < batch.size and reaches(graph, direction, batch[bit], value)
 }
 
-proof fn terms_of_batch(
-  graph: Graph,
-  direction: Direction,
-  rates: [F64],
-  number: Int,
-  batch: [Size],
-  value: Int,
-) {
-  require is_batch(rates, number, batch)
-  claim every term in arriving(graph, direction, rates, value) { is_amount(term) }
-  claim every bit in 0..64 {
-    identical(
-      arriving(graph, direction, rates, value).get(64 * number + bit) else 0.0,
-      if is_reached(graph, direction, batch, bit, value) {
-        rates.get(batch[bit]) else 0.0
-      } else {
-        0.0
-      },
-    )
-  }
-}
-
 proof fn bits_pick_the_terms(
   graph: Graph,
   direction: Direction,
@@ -59,8 +37,6 @@ proof fn bits_pick_the_terms(
   }
 
   claim picks(bits, batch_rates, arriving(graph, direction, rates, value), 64 * number)
-
-  terms_of_batch(graph, direction, rates, number, batch, value)
 }
 
 // The wave never visits a value that none of the batch reaches.
@@ -77,11 +53,6 @@ proof fn batch_adds_nothing(
 
   spec terms = arriving(graph, direction, rates, value)
   claim identical(sum_of_batches(terms, number + 1), sum_of_batches(terms, number))
-
-  terms_of_batch(graph, direction, rates, number, batch, value)
-  prove every at in 64 * number..64 * number + 64 { identical(terms.get(at) else 0.0, 0.0) } by {
-    prove not is_reached(graph, direction, batch, at - 64 * number, value)
-  }
 
   runs_of_zeros(terms, 64 * number, 8)
   sums.batches_are_an_amount(terms, number)
@@ -110,11 +81,6 @@ proof fn terms_of_zero(terms: [F64], first: Int, count: Int) {
 proof fn zero_adds_nothing(total: F64, term: F64) {
   require is_amount(total), identical(term, 0.0)
   claim identical(total + term, total)
-}
-
-proof fn some_bit_is_set(bits: u64) {
-  require bits != 0
-  claim any bit in 0..64 { has_bit(bits, bit) }
 }
 
 spec fn count_reaching(

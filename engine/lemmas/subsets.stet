@@ -17,8 +17,6 @@ pub proof fn lookups_add_the_terms(
     spec at = count - 1
     spec byte = bits.le_bytes()[at]
     lookups_add_the_terms(table, bits, rates, terms, first, at)
-    byte_has_bits(bits, at)
-    prove every bit in bits_in_use(rates.size, at)..8 { not has_bit(byte, bit) }
     unused_bits_are_clear(byte, bits_in_use(rates.size, at))
     subset_adds_the_terms(
       byte,
@@ -29,14 +27,6 @@ pub proof fn lookups_add_the_terms(
       bits_in_use(rates.size, at),
       8,
     )
-    prove identical(table.by_byte[at][byte], sum_of_terms(terms, first + 8 * at, 8))
-  }
-}
-
-proof fn byte_has_bits(bits: u64, at: Int) {
-  require 0 <= at < 8
-  claim every bit in 0..8 {
-    has_bit(bits.le_bytes()[at], bit) == has_bit(bits, 8 * at + bit)
   }
 }
 
@@ -86,24 +76,6 @@ proof fn subset_adds_the_terms(
     one_more_bit(byte, count - 1)
     sums.terms_are_an_amount(terms, first, count - 1)
     spec before = sum_of_terms(terms, first, count - 1)
-    if has_bit(byte, count - 1) {
-      prove count <= used
-      prove identical(
-        sum_of_terms(terms, first, count),
-        before + (rates.get(start + count - 1) else 0.0),
-      )
-      prove identical(
-        subset_sum(rates, start, count, low_bits(byte, count)),
-        before + (rates.get(start + count - 1) else 0.0),
-      )
-    } else {
-      prove identical(sum_of_terms(terms, first, count), before)
-      prove identical(
-        subset_sum(rates, start, min(used, count), low_bits(byte, min(used, count))),
-        before,
-      ) by {
-        cases count <= used
-      }
-    }
+    if not has_bit(byte, count - 1) { prove identical(sum_of_terms(terms, first, count), before) }
   }
 }

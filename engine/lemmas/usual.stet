@@ -53,13 +53,6 @@ pub proof fn stall_stays_the_only_difference(
   spec dropped = if mild.samples.size == 16 { 1 } else { 0 }
   splits_at(mild.samples, when, place)
   splits_at(severe.samples, when, place)
-  prove next_mild.samples
-    == (mild.samples[..place] + [Sample { took, when }] + mild.samples[place..])[dropped..]
-  prove next_severe.samples
-    == (
-      severe.samples[..place] + [Sample { took: longer, when }] + severe.samples[place..]
-    )[dropped..]
-  prove next_mild.is_at_most(stall)
   if longer == took {
     prove every at in -1..mild.samples.size {
       if differ_at(mild.samples, severe.samples, at, stall) {
@@ -85,8 +78,4 @@ proof fn splits_at(samples: [Sample], when: MonotonicTime, at: Int) {
   require every sample in samples[at..] { sample.when > when }
   claim samples.filter(sample => sample.when <= when) == samples[..at]
   claim samples.filter(sample => sample.when > when) == samples[at..]
-
-  filter_join(samples[..at], samples[at..], sample => sample.when > when)
-  filter_all(samples[..at], sample => sample.when <= when)
-  filter_none(samples[at..], sample => sample.when <= when)
 }

@@ -35,19 +35,10 @@ proof fn first_in_turn_is_delivered(
           and (has_bit(before.bits[other], bit)
             or (has_bit(before.bits[value], bit) and direction.targets(graph, value).has(other))))
     }
-  } by {
-    joins_bits(before.bits[other], before.bits[value])
-    zero_has_no_bits()
   }
 
-  zero_has_no_bits()
-  prove reaches(graph, direction, value, value)
   prove every other in 0..graph.size() {
     before.bits[other] == 0 or other == value or not reaches(graph, direction, other, value)
-  }
-
-  prove every bit in 0..64 {
-    has_bit(before.bits[value], bit) == before.will_bring(graph, direction, bit, value)
   }
 
   prove every other in 0..graph.size() {
@@ -84,18 +75,5 @@ proof fn depends_by_a_dependent(graph: Graph, value: Size, other: Size) {
       == any dependent in graph.dependents[other] { depends_on(graph.inputs, input, dependent) }
   } by {
     depends_by_a_dependent(graph, input, other)
-  }
-}
-
-proof fn joins_bits(left: u64, right: u64) {
-  claim every bit in 0..64 {
-    has_bit(left | right, bit) == (has_bit(left, bit) or has_bit(right, bit))
-  }
-}
-
-proof fn adds_one_bit(bits: u64, at: Int) {
-  require 0 <= at < 64
-  claim every bit in 0..64 {
-    has_bit(bits | (u64(1) << at), bit) == (has_bit(bits, bit) or bit == at)
   }
 }
