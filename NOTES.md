@@ -11,6 +11,8 @@
   tools do, so it's a setting. By default it doesn't.
 - **Should a stall hold if it's a time's only sample?** It does, since a lone sample is its own usual
   time. So if a value's first update stalls, and a plan puts it on demand before a second, it can stay.
+- **When has a sample "faded" (rule 7)?** Its weight only halves, so there's no sharp moment. It's
+  taken to mean that what's left is too small to show in a price.
 
 ## Rules that must always hold
 1. Every input of an eager value is eager too, after each step of a change.
@@ -33,5 +35,6 @@
 - A rate is measured over at least the warm-up, so a value's first few events aren't blown up.
 - A value that's warming up also holds the values that it would have to switch with.
 - Applying a step to the mode that a value is already in does nothing.
-- Prices are rounded to whole microseconds over the horizon. If they come to more than a Duration
-  holds (about 36,000 years), the plan fails with `too_costly`.
+- Prices are rounded to whole microseconds over the horizon. If every value's dearer mode and
+  switching cost come to more than a Duration holds (about 36,000 years), the plan fails with
+  `too_costly`, even if the cheapest boundary would fit.

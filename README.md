@@ -49,7 +49,8 @@ through three hours of changing traffic.
 
 ## Prices
 A value *changes* with each write to a source that it depends on, and is *needed* by each read of it
-or of anything that depends on it. Each counts once, however many paths there are.
+or of anything that depends on it. Each counts once, however many paths there are. A rate is
+the count of events over the time spent watching, both faded by `half_life`.
 
 - **Eager** costs changes per second × update time × `horizon`.
 - **On demand** costs needs per second × compute time × `wait_weight` × `horizon`.
@@ -90,23 +91,56 @@ with the number of pairs in which one value depends on another, directly or not,
 such layers took 19 s.
 
 ## What's proved
+The proofs are about calls that return. They don't rule out a panic, such as a failed check's (below).
+
+**Modes and pins**
 - Every input of an eager value is eager too: always, and after each step that `plan`, `pin` or
   `steps_to` returns.
 - A pinned value keeps its mode until it's unpinned, and no returned step switches one.
-- `pin` refuses a derived value exactly when no boundary could keep all the pins. `apply` refuses a
-  step for one exactly when it would break one of the two rules above. Neither refusal changes anything.
+- `pin` and `steps_to` refuse a derived value exactly when no boundary could keep all the pins.
+  `apply` refuses a step for one exactly when it would break one of the two rules above.
+- `pin` takes the fewest steps that any safe way could, and just those that `steps_to` shows
+  beforehand. If it's refused, `steps_to` is too, with the same problem.
+- A call that fails changes nothing. No call changes the settings, or an existing value's inputs.
+
+**Reports**
+- A value starts with the costs that it was given and no measurements, and only reports change those.
+- A report is accepted exactly when it names a value of the right kind. It's added to that one
+  measurement of that value, faded by its age, and changes nothing else.
+- A report takes a bounded number of steps, apart from looking up the name, which is assumed to take
+  time in proportion to its length.
 - A usual time keeps the latest 16 samples that it's given and no more, in whatever order they come.
-  Among two or more, how long the slowest took has no effect on it. Its use in prices is only tested.
+
+**Prices**
+- A read or a write counts once for each value that it reaches, however many paths lead there, and
+  for no other. The sum is of floats, so it rounds. For whole numbers that come to at most 2^52, it's
+  the exact sum.
+- Rates, times and prices are those of the formulas above, which the claims state apart from the
+  code. But the proofs know nothing of what `exp2`, `expm1` and `ln` return. So it's only tested that
+  a weight really halves with each half-life, and that steady traffic gives its true rate.
+- `estimates` gives each derived value once, in order, with its mode, its rates and the very prices
+  that `plan` uses. It fails only if one of those isn't a number that a Duration can hold.
+- Among two or more samples, how long the slowest took has no effect on the usual time, and none on a
+  price once their weight has run down to zero. That takes about 1,075 half-lives. That it's too
+  small to change a price much sooner, after a day with the default settings, is only tested.
+
+**Plans**
+- A plan never switches a value that has been watched for less than `warm_up`.
+- `plan` succeeds exactly when its costs fit: a Duration can hold each price, and the total of every
+  value's dearer mode and switching cost. Otherwise it fails with `too_costly`.
 
 **Checked on every call.** The search for the cut isn't proved. Each plan checks the cut against its
 flow, and would panic if that failed. It's proved that a plan which passes the check:
-- leads to the cheapest boundary at the predicted prices, switching included, of those that keep the
-  pins and leave new values alone, and takes the fewest steps if there's a tie
+- leads to the cheapest boundary at the prices above, switching included, of those that keep the pins
+  and leave alone just the values that are warming up, and takes the fewest steps if there's a tie
 - states its saving and switching cost exactly, at those prices
 - is empty, unless its saving exceeds its switching cost.
 
-**Only tested:** the prices themselves (fading, the rest of the rule for times, carrying rates through
-the graph and the formulas above), that a value goes back after a stall, which values count as new,
-that the search ends and passes its check, and that `plan` fails only on costs too large for a
-Duration. The tests compare plans with a toy system that replays the traffic under every possible
-boundary, and times with a plain model that keeps every sample.
+A mean time and a usual time are also checked to be numbers, of at most 2e12 seconds.
+
+**Only tested:** that the search ends, that those checks always pass, that a rate is never NaN or
+infinite (which `plan` would call `too_costly`), that the order of reports doesn't change a rate, that
+a value goes back after a stall, and which problem and names a refusal gives. So is the idea behind
+the formulas, that they predict what a system would spend. The tests compare plans with a toy system
+that replays the traffic under every possible boundary, and times with a plain model that keeps every
+sample.
