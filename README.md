@@ -107,9 +107,8 @@ The proofs are about calls that return. They don't rule out a panic, such as a f
 - A value starts with the costs that it was given and no measurements, and only reports change those.
 - A report is accepted exactly when it names a value of the right kind. It's added to that one
   measurement of that value, faded by its age, and changes nothing else.
-- A report takes a bounded number of steps, apart from looking up the name, which is assumed to take
-  time in proportion to its length.
 - A usual time keeps the latest 16 samples that it's given and no more, in whatever order they come.
+  Counting into a rate never allocates. That a report takes constant time is only measured by hand.
 
 **Prices**
 - A read or a write counts once for each value that it reaches, however many paths lead there, and

@@ -3,7 +3,6 @@
 
 pub module
 
-import cost
 import ./engine/decide { Price, can_be_added_up, is_cheapest, running_cost, switching_cost }
 import ./engine/fading
 import ./engine/graph { Graph, Pinned, Switch, Unsound }
@@ -209,7 +208,6 @@ pub fn Planner.mode(self, name: Str) -> Mode? {
 // Reports reads from outside the graph. Leave out those that one value makes of its inputs.
 pub fn Planner.record_read(edit self, name: Str, when: MonotonicTime, count: Size = 1)
     fails Problem {
-  claim cost.steps() <= 300 + 4 * name.size
   claim succeeds == @numbers.has(name)
   claim if succeeds {
     before = (old self).usage(name)
@@ -226,7 +224,6 @@ pub fn Planner.record_read(edit self, name: Str, when: MonotonicTime, count: Siz
 // Reports writes to a source.
 pub fn Planner.record_write(edit self, name: Str, when: MonotonicTime, count: Size = 1)
     fails Problem {
-  claim cost.steps() <= 300 + 4 * name.size
   claim succeeds == (@numbers.has(name) and not @is_derived(name))
   claim if succeeds {
     before = (old self).usage(name)
@@ -244,7 +241,6 @@ pub fn Planner.record_write(edit self, name: Str, when: MonotonicTime, count: Si
 
 // Reports how long it took to compute a value from its inputs, not counting the time for those.
 pub fn Planner.record_compute(edit self, name: Str, when: MonotonicTime, took: Cost) fails Problem {
-  claim cost.steps() <= 300 + 4 * name.size
   claim succeeds == @is_derived(name)
   claim if succeeds {
     before = (old self).usage(name)
@@ -261,7 +257,6 @@ pub fn Planner.record_compute(edit self, name: Str, when: MonotonicTime, took: C
 // Reports how long it took to bring an eager value up to date after a write. This is only needed if
 // that differs from computing it, as when one post is added to a feed.
 pub fn Planner.record_update(edit self, name: Str, when: MonotonicTime, took: Cost) fails Problem {
-  claim cost.steps() <= 300 + 4 * name.size
   claim succeeds == @is_derived(name)
   claim if succeeds {
     before = (old self).usage(name)

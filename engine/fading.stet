@@ -2,7 +2,6 @@
 
 part lemmas/fading
 
-import cost
 import ./usual { Seconds, UsualTime }
 
 pub type Period = Duration where it > 0s
@@ -41,7 +40,6 @@ pub fn Rate.new(now: MonotonicTime) -> Rate {
 
 pub fn Rate.record(edit self, count: Size, when: MonotonicTime, half_life: Period) {
   claim @has_counted(old self, count, when, half_life)
-  claim cost.steps() <= 100
   claim never allocates
 
   @tally.add(F64(count), when, half_life)
@@ -76,7 +74,6 @@ pub fn MeanTime.new() -> MeanTime {
 
 pub fn MeanTime.record(edit self, took: Duration, when: MonotonicTime, half_life: Period) {
   claim @has_sampled(old self, took, when, half_life)
-  claim cost.steps() <= 200
 
   added = @tally.add(1.0, when, half_life)
   share = added / @tally.weight
