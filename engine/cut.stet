@@ -11,7 +11,8 @@ import ./graph { Mode }
 pub data Payment { value: Size, place: Size, amount: i128 }
 
 // The payments are the maximum flow, which is the evidence that no other modes gain more.
-pub data Cut { modes: List<Mode>, payments: List<Payment> }
+// `work` counts the values and arcs that were looked at, so that a test needs no clock.
+pub data Cut { modes: List<Mode>, payments: List<Payment>, work: Int = 0 }
 
 // `gains` says how much better off each value is when it's eager, and may be negative.
 pub fn minimum_cut(inputs: [List<Size>], gains: [i128]) -> Cut {
@@ -26,7 +27,7 @@ pub fn minimum_cut(inputs: [List<Size>], gains: [i128]) -> Cut {
 
   modes =
     network.distances.map(distance => if distance == inputs.size { Mode.eager } else { :on_demand })
-  Cut { modes, payments: take network.payments }
+  Cut { modes, payments: take network.payments, work: network.work }
 }
 
 // One end of an edge. Any amount can move toward an input, and what was paid can move back.
@@ -42,6 +43,7 @@ type Network {
   arcs_tried: List<Size>,
   // The values that have a surplus, and may still be able to pass it on.
   active: Deque<Size>,
+  work: Int = 0,
 }
 
 fn Network.new(inputs: [List<Size>], gains: [i128]) -> Network {
@@ -76,6 +78,7 @@ fn Network.measure_distances(edit self) {
 
   @arcs_tried.fill(0)
   @active.clear()
+  @work += @arcs.size
   while found.get(done) is some(value) {
     if @balances[value] > 0 { @active.push_front(value) }
     for arc in @arcs[value] {
@@ -85,6 +88,7 @@ fn Network.measure_distances(edit self) {
       found.push(arc.target)
     }
 
+    @work += @arcs[value].size
     done += 1
   }
 }
@@ -95,6 +99,7 @@ fn Network.push_for_a_while(edit self) {
   var work_left: Int = @arcs.size + @payments.size
   while work_left > 0 and @active.pop_front() is some(value) {
     while @balances[value] > 0 and @distances[value] < @arcs.size {
+      @work += 1
       if @arcs[value].get(@arcs_tried[value]) is some(arc) {
         if @is_open(arc) and @distances[arc.target] < @distances[value] {
           @push(value, arc)
@@ -130,4 +135,5 @@ fn Network.relabel(edit self, value: Size) {
 
   @distances[value] = distance
   @arcs_tried[value] = 0
+  @work += @arcs[value].size
 }

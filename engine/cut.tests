@@ -52,3 +52,55 @@ test "on larger graphs, it agrees with the standard library's maximum flow" (siz
   best = gains.sum(gain => max(gain, 0)) - network.max_flow(source, sink, capacities).total
   expect total_gain(gains, minimum_cut(graph.inputs, gains).modes) == best
 }
+
+// It's zero half of the time, and otherwise has any sign and size up to a million.
+fn any_amount(edit rng: random.Rng) -> Int {
+  if rng.chance(0.5) {
+    0
+  } else {
+    10.pow(rng.below(7)) * if rng.chance(0.5) { 1 } else { -1 }
+  }
+}
+
+// Repeats a few values over and over, as a graph with some for each day does. A value's inputs are
+// among the last few.
+fn repeating_inputs(edit rng: random.Rng, period: Int, size: Size) -> List<List<Size>> {
+  offsets =
+    List.filled_by(period, _ => List.filled_by(rng.below(4), _ => 1 + rng.below(2 * period)))
+  List.filled_by(size, value => offsets[value % period].filter_map(back => Size.of(value - back)))
+}
+
+// The gains cancel out in each period, apart from what's laid over them. So a little is left at
+// many values, and has far to go.
+fn repeating_gains(edit rng: random.Rng, period: Int, size: Size) -> List<i128> {
+  swing = if rng.chance(0.7) { 1_000_000 } else { 0 }
+  levels = List.filled_by(period, _ => rng.between(-2, 2) * swing)
+  bias = any_amount(edit rng) - levels.sum()
+  slope = any_amount(edit rng)
+  noise = any_amount(edit rng).abs()
+  var gains = List.filled_by(size, value => {
+    trend = slope * (2 * value - size) / size
+    levels[value % period] * period + bias + trend + rng.between(-noise, noise)
+  })
+
+  gains[0] += any_amount(edit rng) * size
+  gains[size - 1] += any_amount(edit rng) * size
+
+  // As in a real plan, none is zero.
+  gains.map(gain => i128(2 * gain - 1))
+}
+
+// Half of these take about 4 passes, and a search that's quadratic takes thousands. The seeds are
+// fixed, since no simple search is quick on every graph: see "Size" in the README.
+test "the search takes a few hundred passes over a long graph at most, whatever the gains" {
+  set_time_limit(120s)
+  size = 10_000
+  for seed in 0..1_000 {
+    var rng = random.new(seed)
+    period = 1 + rng.below(4)
+    inputs = repeating_inputs(edit rng, period, size)
+    cut = minimum_cut(inputs, repeating_gains(edit rng, period, size))
+    passes = cut.work / (size + cut.payments.size)
+    expect passes <= 300
+  }
+}
