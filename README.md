@@ -90,6 +90,10 @@ independent feeds, and 1.4 s for a hundred tangled layers (test/large_graphs.ste
 with the number of pairs in which one value depends on another, directly or not, so 300,000 values in
 such layers took 19 s.
 
+The search for the cut usually adds little, but no simple search is quick on every graph. It's slowest
+on a long, narrow one whose savings and losses nearly cancel. Of 1,000 such graphs of 100,000 values,
+three took 4 to 8 s, and that time grows almost with the square of the size.
+
 ## What's proved
 The proofs are about calls that return. They don't rule out a panic, such as a failed check's (below).
 

@@ -1,6 +1,8 @@
 import graph as flows
 import random
+import ./graph { Graph }
 import ./samples
+import ./verify
 
 fn total_gain(gains: [i128], modes: [Mode]) -> i128 {
   var total: i128 = 0
@@ -64,10 +66,15 @@ fn any_amount(edit rng: random.Rng) -> Int {
 
 // Repeats a few values over and over, as a graph with some for each day does. A value's inputs are
 // among the last few.
-fn repeating_inputs(edit rng: random.Rng, period: Int, size: Size) -> List<List<Size>> {
+fn repeating_graph(edit rng: random.Rng, period: Int, size: Size) -> Graph {
   offsets =
     List.filled_by(period, _ => List.filled_by(rng.below(4), _ => 1 + rng.below(2 * period)))
-  List.filled_by(size, value => offsets[value % period].filter_map(back => Size.of(value - back)))
+  var graph = Graph.new()
+  for value in 0..size {
+    graph.add(offsets[value % period].filter_map(back => Size.of(value - back)))
+  }
+
+  graph
 }
 
 // The gains cancel out in each period, apart from what's laid over them. So a little is left at
@@ -98,8 +105,10 @@ test "the search takes a few hundred passes over a long graph at most, whatever 
   for seed in 0..1_000 {
     var rng = random.new(seed)
     period = 1 + rng.below(4)
-    inputs = repeating_inputs(edit rng, period, size)
-    cut = minimum_cut(inputs, repeating_gains(edit rng, period, size))
+    graph = repeating_graph(edit rng, period, size)
+    gains = repeating_gains(edit rng, period, size)
+    cut = minimum_cut(graph.inputs, gains)
+    expect verify.is_best(graph, List.filled(size, false), gains, cut)
     passes = cut.work / (size + cut.payments.size)
     expect passes <= 300
   }
