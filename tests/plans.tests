@@ -124,6 +124,25 @@ test "traffic that has faded away is no reason to switch" {
   expect planner.plan(MonotonicTime.distant_future()) == nothing
 }
 
+// On demand, these would cost 2e12 seconds a day between them, which is beyond a Duration.
+test "a large graph can be planned, however costly the modes that it's not in would be" {
+  start = Clock.monotonic()
+  now = start + 1h
+  var planner = Planner.new(Settings { ..steady, horizon: 24h })
+  planner.add_source("stage 0", start)
+  for stage in 1..=20_000 {
+    planner.add_derived("stage {stage}", ["stage {stage - 1}"], start, compute_time: 1s)
+  }
+
+  for step in planner.steps_to("stage 20000", :eager) { planner.apply(step) }
+  planner.record_read("stage 20000", now, 1_200 * 3_600)
+  expect planner.plan(now) == nothing
+
+  planner.add_derived("badge", ["stage 0"], start, compute_time: 1ms)
+  planner.record_read("badge", now, 100)
+  expect names(planner.plan(now)) == ["badge"]
+}
+
 test "costs beyond a Duration are refused, whether alone or in total" {
   (planner, now) = watched(each(1 << 56, 110_000_000_000_000), 0)
   expect planner.plan(now) fails :too_costly
