@@ -3,7 +3,9 @@
 
 pub module
 
-import ./engine/decide { Price, can_be_added_up, is_cheapest, running_cost, switching_cost }
+import ./engine/decide {
+  Price, can_be_added_up, is_cheapest, running_cost, saves_too_much, switching_cost,
+}
 import ./engine/fading
 import ./engine/graph { Graph, Pinned, Switch, Unsound }
 import ./engine/order { after }
@@ -323,6 +325,15 @@ pub fn Planner.plan(self, now: MonotonicTime) -> Plan fails Problem {
   }
 
   claim if @costs_fit(now) { succeeds } else { fails :too_costly }
+
+  // It only fails if a Duration couldn't hold a price, or the saving of the plan that it should
+  // give.
+  claim if fails { fails :too_costly }
+  claim if @has_every_price(now) {
+    succeeds or saves_too_much(@graph, @too_new(now), @predicted_prices(now))
+  } else {
+    fails
+  }
 
   decision = decide.decide(@graph, @warming_up(now), @prices(now)) catch decide.TooCostly(_) {
     fail :too_costly

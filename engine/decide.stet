@@ -28,6 +28,7 @@ pub data TooCostly {}
 pub fn decide(graph: Graph, is_held: [Bool], prices: [Price]) -> Decision fails TooCostly {
   require is_held.size == graph.size(), prices.size == graph.size()
   claim succeeds == can_be_added_up(prices)
+  claim if fails { saves_too_much(graph, is_held, prices) }
   claim if succeeds {
     every switch in result.switches { is_held.get(switch.value) == false }
   }
@@ -129,6 +130,14 @@ fn dearest(price: Price) -> i128 { i128(max(price.eager, price.on_demand)) + pri
 // A Duration could hold the total, even if every value switched and was in its dearer mode.
 pub spec fn can_be_added_up(prices: [Price]) -> Bool {
   prices.sum(price => max(price.eager, price.on_demand) + price.switching) <= 1 << 60
+}
+
+// A Duration couldn't hold what the cheapest boundary saves, so there's no way to state the answer.
+pub spec fn saves_too_much(graph: Graph, is_held: [Bool], prices: [Price]) -> Bool {
+  any modes: List<Mode> {
+    is_cheapest(graph, is_held, prices, modes)
+      and running_cost(prices, graph.modes) - running_cost(prices, modes) > 1 << 60
+  }
 }
 
 // The modes are sound, keep every pin, and leave the held values as they are.
