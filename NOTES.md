@@ -35,6 +35,6 @@
 - A rate is measured over at least the warm-up, so a value's first few events aren't blown up.
 - A value that's warming up also holds the values that it would have to switch with.
 - Applying a step to the mode that a value is already in does nothing.
-- Prices are rounded to whole microseconds over the horizon. If every value's dearer mode and
-  switching cost come to more than a Duration holds (about 36,000 years), the plan fails with
-  `too_costly`, even if the cheapest boundary would fit.
+- Prices are rounded to whole microseconds over the horizon. If one is more than a Duration holds
+  (about 36,000 years), the whole plan fails with `too_costly`, even if that value is pinned. So use a
+  pin, and not an endless `switch_overhead`, for a value that must never switch.

@@ -129,8 +129,8 @@ The proofs are about calls that return. They don't rule out a panic, such as a f
 
 **Plans**
 - A plan never switches a value that has been watched for less than `warm_up`.
-- `plan` succeeds exactly when its costs fit: a Duration can hold each price, and the total of every
-  value's dearer mode and switching cost. Otherwise it fails with `too_costly`.
+- `plan` fails only if a Duration can't hold some value's price, or the saving of the best plan. The
+  problem is then `too_costly`.
 
 **Checked on every call.** The search for the cut isn't proved. Each plan checks the cut against its
 flow, and would panic if that failed. It's proved that a plan which passes the check:

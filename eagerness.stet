@@ -3,9 +3,7 @@
 
 pub module
 
-import ./engine/decide {
-  Price, can_be_added_up, is_cheapest, running_cost, saves_too_much, switching_cost,
-}
+import ./engine/decide { Price, is_cheapest, running_cost, saves_too_much, switching_cost }
 import ./engine/fading
 import ./engine/graph { Graph, Pinned, Switch, Unsound }
 import ./engine/order { after }
@@ -324,10 +322,7 @@ pub fn Planner.plan(self, now: MonotonicTime) -> Plan fails Problem {
     }
   }
 
-  claim if @costs_fit(now) { succeeds } else { fails :too_costly }
-
-  // It only fails if a Duration couldn't hold a price, or the saving of the plan that it should
-  // give.
+  // It only fails if a Duration couldn't hold a price, or the best plan's saving.
   claim if fails { fails :too_costly }
   claim if @has_every_price(now) {
     succeeds or saves_too_much(@graph, @too_new(now), @predicted_prices(now))
@@ -516,10 +511,6 @@ spec fn Planner.has_every_price(self, now: MonotonicTime) -> Bool {
 spec fn Planner.predicted_prices(self, now: MonotonicTime) -> [Price] {
   range_list(0, @names.size)
     .map(value => @predicted_price(value, now) else Price { eager: 0, on_demand: 0, switching: 0 })
-}
-
-spec fn Planner.costs_fit(self, now: MonotonicTime) -> Bool {
-  @has_every_price(now) and can_be_added_up(@predicted_prices(now))
 }
 
 // The estimate has this value's rates, and the prices that a plan uses for it.

@@ -20,14 +20,13 @@ pub data Price { eager: Micros, on_demand: Micros, switching: Micros }
 // The saving is before the switching cost is taken off.
 pub data Decision { switches: List<Switch>, saving: Micros, switching_cost: Micros }
 
-// The prices add up to more than a Duration can hold.
+// A price or a saving is more than a Duration can hold.
 pub data TooCostly {}
 
 // Returns the switches to the cheapest boundary, counting the cost of getting there. Pinned values
 // and those that are held stay as they are.
 pub fn decide(graph: Graph, is_held: [Bool], prices: [Price]) -> Decision fails TooCostly {
   require is_held.size == graph.size(), prices.size == graph.size()
-  claim succeeds == can_be_added_up(prices)
   claim if fails { saves_too_much(graph, is_held, prices) }
   claim if succeeds {
     every switch in result.switches { is_held.get(switch.value) == false }
@@ -50,9 +49,8 @@ pub fn decide(graph: Graph, is_held: [Bool], prices: [Price]) -> Decision fails 
         == switching_cost(prices, graph.modes, after(graph.modes, result.switches))
   }
 
-  if prices.sum(dearest) > max_micros { fail TooCostly {} }
   target = cheapest_modes(graph, is_held, prices)
-  var values = List<Size>(), saving = 0, switching = 0
+  var values = List<Size>(), saving: i128 = 0, switching: i128 = 0
   for value, price in prices {
     invariant every other: Size {
       values.has(other) == (other < value and target[other] != graph.modes[other])
@@ -75,7 +73,12 @@ pub fn decide(graph: Graph, is_held: [Bool], prices: [Price]) -> Decision fails 
   prove is_option(graph, is_held, graph.modes)
   prove is_no_worse(prices, graph.modes, target, graph.modes)
   proof staying_is_free(prices, graph.modes)
-  Decision { switches: switches_for(graph, values), saving, switching_cost: switching }
+  if saving > max_micros { fail TooCostly {} }
+  Decision {
+    switches: switches_for(graph, values),
+    saving: Int(saving),
+    switching_cost: Int(switching),
+  }
 }
 
 fn cheapest_modes(graph: Graph, is_held: [Bool], prices: [Price]) -> List<Mode> {
@@ -123,13 +126,6 @@ fn Price.of(self, mode: Mode) -> Micros {
     :eager => @eager
     :on_demand => @on_demand
   }
-}
-
-fn dearest(price: Price) -> i128 { i128(max(price.eager, price.on_demand)) + price.switching }
-
-// A Duration could hold the total, even if every value switched and was in its dearer mode.
-pub spec fn can_be_added_up(prices: [Price]) -> Bool {
-  prices.sum(price => max(price.eager, price.on_demand) + price.switching) <= 1 << 60
 }
 
 // A Duration couldn't hold what the cheapest boundary saves, so there's no way to state the answer.

@@ -18,6 +18,7 @@ test switches_of_one {
   0, 0, 0                       => 0
   0, 1, 0                       => 1
   max_micros - 1, max_micros, 0 => 1
+  max_micros, 0, 1              => 0
 }
 
 test "a switch that only breaks even doesn't ride along with one that pays" {
@@ -32,14 +33,15 @@ test "a switch that only breaks even doesn't ride along with one that pays" {
     == Decision { switches: [Switch { value: 1, to: :eager }], saving: 99, switching_cost: 5 }
 }
 
-test "prices that a Duration couldn't hold are refused" {
+test "a saving that a Duration couldn't hold is refused, and one that just fits isn't" {
   var graph = Graph.new()
   graph.add([])
-  expect decide(
-    graph,
-    [false],
-    [Price { eager: max_micros, on_demand: 0, switching: 1 }],
-  ) fails TooCostly {}
+  graph.add([])
+  first = Price { eager: 0, on_demand: max_micros - 1, switching: 1 }
+  fits = Price { eager: max_micros - 1, on_demand: max_micros, switching: 0 }
+  expect decide(graph, [false, false], [first, fits]).saving == max_micros
+  too_much = Price { ..fits, eager: max_micros - 2 }
+  expect decide(graph, [false, false], [first, too_much]) fails TooCostly {}
 }
 
 // The running cost, the switching cost and the number of switches.
@@ -107,4 +109,34 @@ test "the search passes its check on larger graphs, with held values and prices 
   (running, switching, _) = costs(prices, graph.modes, samples.follow(graph, decision.switches))
   expect decision.saving == costs(prices, graph.modes, graph.modes).0 - running
   expect decision.switching_cost == switching
+}
+
+test "with prices of any size, it only fails if the cheapest boundary saves too much" (seed: Int) {
+  var rng = random.new(seed)
+  graph = samples.random_graph(edit rng, 6)
+  small = List.filled_by(6, _ => Price {
+    eager: rng.below(9),
+    on_demand: rng.below(9),
+    switching: rng.below(3),
+  })
+
+  // Scaling every price alike scales the saving, and leaves the cheapest boundary as it was.
+  scale = max_micros / 8
+  large = small.map(price => Price {
+    eager: price.eager * scale,
+    on_demand: price.on_demand * scale,
+    switching: price.switching * scale,
+  })
+
+  is_held = List.filled_by(6, _ => rng.chance(0.1))
+  expected = decide(graph, is_held, small)
+  if expected.saving > 8 {
+    expect decide(graph, is_held, large) fails TooCostly {}
+  } else {
+    expect decide(graph, is_held, large) == Decision {
+      ..expected,
+      saving: expected.saving * scale,
+      switching_cost: expected.switching_cost * scale,
+    }
+  }
 }

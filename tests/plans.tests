@@ -143,12 +143,12 @@ test "a large graph can be planned, however costly the modes that it's not in wo
   expect names(planner.plan(now)) == ["badge"]
 }
 
-test "costs beyond a Duration are refused, whether alone or in total" {
+test "a price or a saving beyond a Duration is refused" {
   (planner, now) = watched(each(1 << 56, 110_000_000_000_000), 0)
   expect planner.plan(now) fails :too_costly
 }
 
-test "costs that come to exactly the longest Duration are accepted" {
+test "switching costs that nobody has to pay may add up to more than a Duration" {
   half = 1us * (1 << 59)
   now = Clock.monotonic()
   var planner = Planner.new()
@@ -156,5 +156,5 @@ test "costs that come to exactly the longest Duration are accepted" {
   planner.add_derived("second", [], now, compute_time: 0s, switch_overhead: half)
   expect planner.plan(now) == nothing
   planner.add_derived("third", [], now, compute_time: 1us)
-  expect planner.plan(now) fails :too_costly
+  expect planner.plan(now) == nothing
 }
