@@ -129,6 +129,7 @@ The proofs are about calls that return. They don't rule out a panic, such as a f
 
 **Plans**
 - A plan never switches a value that has been watched for less than `warm_up`.
+- Each step switches a different value, to the mode that it isn't in.
 - `plan` fails only if a Duration can't hold some value's price, or the saving of the best plan. The
   problem is then `too_costly`.
 

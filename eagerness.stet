@@ -6,7 +6,7 @@ pub module
 import ./engine/decide { Price, is_cheapest, running_cost, saves_too_much, switching_cost }
 import ./engine/fading
 import ./engine/graph { Graph, Pinned, Switch, Unsound }
-import ./engine/order { after }
+import ./engine/order { after, is_direct }
 import ./engine/pins { is_allowed_order, takes_at_least }
 import ./engine/pricing { Traffic, Usage }
 
@@ -314,6 +314,7 @@ pub fn Planner.plan(self, now: MonotonicTime) -> Plan fails Problem {
   }
 
   claim if succeeds { @is_best(result, now) }
+  claim if succeeds { is_direct(@graph.modes, @switches(result.steps)) }
 
   // No value is switched before it has been watched for the whole warm-up.
   claim if succeeds {

@@ -4,7 +4,7 @@ part lemmas/decide
 
 import ./cut { minimum_cut }
 import ./graph { Graph, Mode, Switch }
-import ./order { after, flipped, switches_for }
+import ./order { after, flipped, is_direct, switches_for }
 import ./pins { is_allowed_order }
 import ./verify { gained, is_best, is_candidate, share }
 
@@ -33,6 +33,7 @@ pub fn decide(graph: Graph, is_held: [Bool], prices: [Price]) -> Decision fails 
   }
 
   claim if succeeds { is_allowed_order(graph, result.switches) }
+  claim if succeeds { is_direct(graph.modes, result.switches) }
   claim if succeeds {
     result.switches.is_empty() or result.saving > result.switching_cost
   }
@@ -56,6 +57,7 @@ pub fn decide(graph: Graph, is_held: [Bool], prices: [Price]) -> Decision fails 
       values.has(other) == (other < value and target[other] != graph.modes[other])
     }
 
+    invariant values.all_distinct(each => each)
     invariant values.size == switch_count(graph.modes[..value], target)
     invariant saving
       == running_cost(prices[..value], graph.modes) - running_cost(prices[..value], target)

@@ -86,3 +86,9 @@ pub spec fn after(modes: [Mode], switches: [Switch]) -> [Mode] {
 pub spec fn is_safe_order(inputs: [List<Size>], modes: [Mode], switches: [Switch]) -> Bool {
   every done in 0..=switches.size { is_sound(inputs, after(modes, switches[..done])) }
 }
+
+// Each switch takes a different value out of the mode that it starts in, so none is wasted.
+pub spec fn is_direct(modes: [Mode], switches: [Switch]) -> Bool {
+  switches.all_distinct(switch => switch.value)
+    and every switch in switches { modes.get(switch.value) == switch.to.other }
+}
