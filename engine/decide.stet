@@ -71,8 +71,10 @@ pub fn decide(graph: Graph, is_held: [Bool], prices: [Price]) -> Decision fails 
 
   prove flipped(graph.modes, values) == target
 
-  // Staying put is one of the rivals, and it takes fewer switches, so it has to cost more.
+  // Staying put is one of the rivals.
   prove is_option(graph, is_held, graph.modes)
+
+  // It takes fewer switches than any change, so it has to cost more.
   prove is_no_worse(prices, graph.modes, target, graph.modes)
   proof staying_is_free(prices, graph.modes)
   if saving > max_micros { fail TooCostly {} }

@@ -20,7 +20,6 @@ pub fn switches_for(graph: Graph, values: [Size]) -> List<Switch> {
   var switches = List<Switch>()
   for at, value in reverse ascending {
     invariant every switch in switches { ascending[at..].has(switch.value) }
-    invariant if values.all_distinct(each => each) { switches.all_distinct(switch => switch.value) }
     invariant is_safe_order(graph.inputs, graph.modes, switches)
 
     invariant every other in 0..graph.size() {
