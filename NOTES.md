@@ -13,6 +13,11 @@
   time. So if a value's first update stalls, and a plan puts it on demand before a second, it can stay.
 - **When has a sample "faded" (rule 7)?** Its weight only halves, so there's no sharp moment. It's
   taken to mean that what's left is too small to show in a price.
+- **Should a batch say what period it covers?** It doesn't, so all its events count as happening at
+  `when`. With steady reads reported hourly and writes reported live, a feed switched 47 times a day.
+- **Should a report with a stray time be refused?** It isn't, since the package has no clock to judge
+  by. One dated far ahead hides that rate's true reports until then. One dated an hour before its
+  value was added cut a minute-old rate 15-fold, since that hour then counts as watched.
 
 ## Rules that must always hold
 1. Every input of an eager value is eager too, after each step of a change.
@@ -32,7 +37,8 @@
 - Writes to two sources are two changes, even if the user's system handles them in one batch.
 - Reports may arrive out of order. Asking about a time before a rate's latest report gives the rate
   as of that report.
-- A rate is measured over at least the warm-up, so a value's first few events aren't blown up.
+- A rate is measured from when its value was added, or from its earliest report if that's earlier. It's
+  measured over at least the warm-up, so a value's first few events aren't blown up.
 - A value that's warming up also holds the values that it would have to switch with.
 - Applying a step to the mode that a value is already in does nothing.
 - Prices are rounded to whole microseconds over the horizon. If one is more than a Duration holds

@@ -52,6 +52,10 @@ A value *changes* with each write to a source that it depends on, and is *needed
 or of anything that depends on it. Each counts once, however many paths there are. A rate is
 the count of events over the time spent watching, both faded by `half_life`.
 
+A batch counts as if it all happened at `when`, so **report much more often than `half_life`**. With
+the default, a batch each minute overstates a rate by up to 4%, and one each hour by up to 4 times,
+which can switch a value back and forth.
+
 - **Eager** costs changes per second × update time × `horizon`.
 - **On demand** costs needs per second × compute time × `wait_weight` × `horizon`.
 - **A switch** costs the value's `switch_overhead`, plus one computation if it turns eager. The
@@ -66,7 +70,8 @@ the count of events over the time spent watching, both faded by `half_life`.
 | `keeps_results` | false | Whether an on-demand value keeps its result until an input changes, as in a build tool. |
 
 With `keeps_results`, an on-demand value is computed needs × changes / (needs + changes) times a
-second. That's never more often than an eager one, so raise `wait_weight` too.
+second. That's never more often than an eager one, so raise `wait_weight` too. The formula takes reads
+and writes to come independently. If each write is followed by one read, it gives half the true rate.
 
 ## Times
 Nobody can know whether a slow sample will repeat, so computing times and update times follow one
@@ -120,7 +125,8 @@ The proofs are about calls that return. They don't rule out a panic, such as a f
   the exact sum.
 - Rates, times and prices are those of the formulas above, which the claims state apart from the
   code. But the proofs know nothing of what `exp2`, `expm1` and `ln` return. So it's only tested that
-  a weight really halves with each half-life, and that steady traffic gives its true rate.
+  a weight really halves with each half-life, and that steady traffic, reported as it happens,
+  gives its true rate.
 - `estimates` gives each derived value once, in order, with its mode, its rates and the very prices
   that `plan` uses. It fails only if one of those isn't a number that a Duration can hold.
 - Among two or more samples, how long the slowest took has no effect on the usual time, and none on a
