@@ -205,6 +205,28 @@ pub fn Planner.mode(self, name: Str) -> Mode? {
   @graph.modes[try @numbers.get(name)]
 }
 
+// Returns a value's inputs, each once, in the order that they were first listed. A source has none.
+pub fn Planner.inputs(self, name: Str) -> List<Text> fails Problem {
+  claim succeeds == @numbers.has(name)
+  claim if succeeds {
+    @are_names_of(result, Set.of(@graph.inputs[@numbers[name]]).keys())
+  }
+
+  @names_of(Set.of(@graph.inputs[@number(name)]).keys())
+}
+
+// Returns the values that have this one as an input, each once, in the order that they were added.
+pub fn Planner.dependents(self, name: Str) -> List<Text> fails Problem {
+  claim succeeds == @numbers.has(name)
+  claim if succeeds {
+    (every each in result { @numbers.has(each) }) and every other, each in @names {
+      result.has(each) == @graph.inputs[other].has(@numbers[name])
+    }
+  }
+
+  @names_of(Set.of(@graph.dependents[@number(name)]).keys())
+}
+
 // Reports reads from outside the graph. Leave out those that one value makes of its inputs.
 pub fn Planner.record_read(edit self, name: Str, when: MonotonicTime, count: Size = 1)
     fails Problem {
@@ -469,6 +491,13 @@ fn Planner.derived_number(self, name: Str) -> Size fails Problem {
   value
 }
 
+fn Planner.names_of(self, values: [Size]) -> List<Text> {
+  require every value in values { value < @names.size }
+  claim @are_names_of(result, values)
+
+  values.map(value => @names[value])
+}
+
 fn Planner.steps(self, switches: [Switch]) -> List<Step> {
   require every switch in switches { switch.value < @names.size }
   claim @switches(result) == switches and every step in result { @numbers.has(step.name) }
@@ -477,6 +506,10 @@ fn Planner.steps(self, switches: [Switch]) -> List<Step> {
 }
 
 // The claims above are written in terms of these definitions.
+
+spec fn Planner.are_names_of(self, names: [Text], values: [Size]) -> Bool {
+  names.size == values.size and every at, name in names { @numbers.get(name) == values[at] }
+}
 
 // The steps, with numbers in place of names.
 spec fn Planner.switches(self, steps: [Step]) -> List<Switch> {
