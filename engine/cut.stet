@@ -6,7 +6,7 @@
 // package `graph` has a maximum flow too, but its 32-bit capacities only hold 71 minutes of
 // microseconds.
 
-import ./graph { Mode }
+import ./graph { Graph, Mode }
 
 // What a value pays toward its input number `place`.
 pub data Payment { value: Size, place: Size, amount: i128 }
@@ -16,17 +16,17 @@ pub data Payment { value: Size, place: Size, amount: i128 }
 pub data Cut { modes: List<Mode>, payments: List<Payment>, work: Int = 0 }
 
 // `gains` says how much better off each value is when it's eager, and may be negative.
-pub fn minimum_cut(inputs: [List<Size>], gains: [i128]) -> Cut {
-  require gains.size == inputs.size
+pub fn minimum_cut(graph: Graph, gains: [i128]) -> Cut {
+  require gains.size == graph.size()
 
-  var network = Network.new(inputs, gains), round = 0, next_refund = 8
+  var network = Network.new(graph.inputs, gains), round = 0, next_refund = 8
   loop {
     network.measure_distances()
     if network.active.is_empty() { break }
     round += 1
     if round == next_refund {
       // A refund undoes some work, so the search only ends because they get further apart.
-      network.refund_surpluses()
+      network.refund_surpluses(graph.in_order())
       next_refund *= 2
     } else {
       network.push_for_a_while()
@@ -34,7 +34,7 @@ pub fn minimum_cut(inputs: [List<Size>], gains: [i128]) -> Cut {
   }
 
   modes =
-    network.distances.map(distance => if distance == inputs.size { Mode.eager } else { :on_demand })
+    network.distances.map(distance => if distance == gains.size { Mode.eager } else { :on_demand })
   Cut { modes, payments: take network.payments, work: network.work }
 }
 
@@ -145,9 +145,9 @@ fn Network.next_arc(edit self, value: Size) -> Arc? {
 
 // Hands each surplus back to those who paid it, starting with the nearest to a debt. One that was
 // collected from many values can only go back in as many small parts, each of which would otherwise
-// take a round. Inputs come before their dependents, so one pass takes it all the way.
-fn Network.refund_surpluses(edit self) {
-  for value in 0..@arcs.size {
+// take a round. `order` has inputs before their dependents, so one pass takes it all the way.
+fn Network.refund_surpluses(edit self, order: [Size]) {
+  for value in order {
     if @balances[value] <= 0 or @distances[value] == @arcs.size { continue }
     to_payers = @arcs[value].filter(arc => not arc.is_to_input)
     for arc in to_payers.sorted_by(each => @distances[each.target]) { @push(value, arc) }

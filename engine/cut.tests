@@ -14,12 +14,15 @@ fn total_gain(gains: [i128], modes: [Mode]) -> i128 {
 }
 
 test "two values can share the cost of an input that neither could pay for" {
-  inputs: List<List<Size>> = [[], [0], [0]]
-  expect minimum_cut(inputs, [-10, 6, 6]).modes == [:eager, :eager, :eager]
-  expect minimum_cut(inputs, [-10, 6, 3]).modes == [:on_demand, :on_demand, :on_demand]
+  var graph = Graph.new()
+  graph.add([])
+  graph.add([0])
+  graph.add([0])
+  expect minimum_cut(graph, [-10, 6, 6]).modes == [:eager, :eager, :eager]
+  expect minimum_cut(graph, [-10, 6, 3]).modes == [:on_demand, :on_demand, :on_demand]
 }
 
-test "an empty graph has an empty cut" { expect minimum_cut([], []).modes == [] }
+test "an empty graph has an empty cut" { expect minimum_cut(Graph.new(), []).modes == [] }
 
 test "no sound boundary gains more" (seed: Int) {
   var rng = random.new(seed)
@@ -27,7 +30,7 @@ test "no sound boundary gains more" (seed: Int) {
   scale = i128(1) << rng.below(100)
   gains = List.filled_by(8, _ => scale * rng.between(-9, 9))
   boundaries = samples.sound_boundaries(graph)
-  cut = minimum_cut(graph.inputs, gains)
+  cut = minimum_cut(graph, gains)
   expect boundaries.has(cut.modes)
   expect boundaries.all(modes => total_gain(gains, modes) <= total_gain(gains, cut.modes))
 }
@@ -52,7 +55,7 @@ test "on larger graphs, it agrees with the standard library's maximum flow" (siz
 
   network = flows.Network.from_edges(sink + 1, edges) else panic("the edges are in range")
   best = gains.sum(gain => max(gain, 0)) - network.max_flow(source, sink, capacities).total
-  expect total_gain(gains, minimum_cut(graph.inputs, gains).modes) == best
+  expect total_gain(gains, minimum_cut(graph, gains).modes) == best
 }
 
 // It's zero half of the time, and otherwise has any sign and size up to a million.
@@ -107,8 +110,25 @@ test "the search takes a few hundred passes over a long graph at most, whatever 
     period = 1 + rng.below(4)
     graph = repeating_graph(edit rng, period, size)
     gains = repeating_gains(edit rng, period, size)
-    cut = minimum_cut(graph.inputs, gains)
+    cut = minimum_cut(graph, gains)
     expect verify.is_best(graph, List.filled(size, false), gains, cut)
+    passes = cut.work / (size + cut.payments.size)
+    expect passes <= 300
+  }
+}
+
+test "the search is as quick when edits have left the numbers in no order" {
+  set_time_limit(120s)
+  size = 10_000
+  for seed in 0..1_000 {
+    var rng = random.new(seed)
+    period = 1 + rng.below(4)
+    graph = repeating_graph(edit rng, period, size)
+    gains = repeating_gains(edit rng, period, size)
+    (mixed, numbers) = samples.shuffled(graph, edit rng)
+    mixed_gains = samples.renumbered(gains, numbers)
+    cut = minimum_cut(mixed, mixed_gains)
+    expect verify.is_best(mixed, List.filled(size, false), mixed_gains, cut)
     passes = cut.work / (size + cut.payments.size)
     expect passes <= 300
   }

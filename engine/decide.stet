@@ -92,7 +92,7 @@ fn cheapest_modes(graph: Graph, is_held: [Bool], prices: [Price]) -> List<Mode> 
   is_fixed = List.filled_by(graph.size(), value => is_held[value] or graph.pins[value] is not none)
   gains =
     List.filled_by(graph.size(), value => gain(prices[value], graph.modes[value], prices.size + 1))
-  cut = minimum_cut(graph.inputs, with_anchors(gains, graph.modes, is_fixed))
+  cut = minimum_cut(graph, with_anchors(gains, graph.modes, is_fixed))
   if not is_best(graph, is_fixed, gains, cut) { panic("the search didn't find a minimum cut") }
   prove every rival: List<Mode> {
     if is_option(graph, is_held, rival) { is_no_worse(prices, graph.modes, cut.modes, rival) }

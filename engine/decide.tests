@@ -61,7 +61,7 @@ fn costs(prices: [Price], from: [Mode], to: [Mode]) -> (Int, Int, Int) {
 // The prices are small, so that ties are common.
 test "it agrees with trying every boundary" (seed: Int) {
   var rng = random.new(seed)
-  graph = samples.random_graph(edit rng, 8)
+  graph = samples.any_graph(edit rng, 8)
   is_held = List.filled_by(8, _ => rng.chance(0.1))
   prices = List.filled_by(8, _ => Price {
     eager: rng.below(9),
@@ -92,7 +92,7 @@ test "the search passes its check on larger graphs, with held values and prices 
   seed: Int,
 ) {
   var rng = random.new(seed)
-  graph = samples.random_graph(edit rng, size)
+  graph = samples.any_graph(edit rng, size)
   held_share = rng.float() * rng.float()
   is_held = List.filled_by(size, _ => rng.chance(held_share))
 
@@ -113,7 +113,7 @@ test "the search passes its check on larger graphs, with held values and prices 
 
 test "with prices of any size, it only fails if the cheapest boundary saves too much" (seed: Int) {
   var rng = random.new(seed)
-  graph = samples.random_graph(edit rng, 6)
+  graph = samples.any_graph(edit rng, 6)
   small = List.filled_by(6, _ => Price {
     eager: rng.below(9),
     on_demand: rng.below(9),

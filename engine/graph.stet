@@ -1,10 +1,13 @@
-// The dependency graph and each value's mode. Values are numbered in the order that they're added,
-// and inputs have to be added first, so there are no cycles and the numbers are a dependency order.
+// The dependency graph and each value's mode. A value has a number, which never changes, and a
+// rank, which is above those of its inputs. So there are no cycles, and the ranks are a dependency
+// order.
 
 pub table Mode | other: Mode {
   eager        | :on_demand
   on_demand    | :eager
 }
+
+pub type Direction = to_dependents | to_inputs
 
 // Puts one value in a mode.
 pub data Switch { value: Size, to: Mode }
@@ -20,8 +23,13 @@ pub type Graph {
   pub readonly dependents: List<List<Size>> = [],
   pub readonly modes: List<Mode> = [],
   pub readonly pins: List<Mode?> = [],
+  // These may have gaps, so that some values can be moved without touching the rest.
+  pub readonly ranks: List<Int> = [],
+  pub readonly min_rank: Int = 0,
+  pub readonly max_rank: Int = 0,
 }
-  claim is_ordered(@inputs) and is_reverse(@inputs, @dependents)
+  claim is_ordered(@inputs, @ranks) and is_reverse(@inputs, @dependents)
+  claim @min_rank <= @max_rank and every rank in @ranks { @min_rank <= rank <= @max_rank }
   claim is_sound(@inputs, @modes) and keeps_pins(@pins, @modes)
 
 pub fn Graph.new() -> Graph {
@@ -31,6 +39,24 @@ pub fn Graph.new() -> Graph {
 }
 
 pub fn Graph.size(self) -> Size { @modes.size }
+
+pub inline fn Graph.neighbors(self, direction: Direction, value: Size) -> [Size] {
+  require value < @size()
+
+  match direction {
+    :to_dependents => @dependents[value]
+    :to_inputs => @inputs[value]
+  }
+}
+
+// Returns every value, with inputs before their dependents.
+pub fn Graph.in_order(self) -> List<Size> {
+  claim result == @by_rank()
+
+  var values = List<Size>.filled_by(@size(), value => value)
+  values.sort_by_int(value => @ranks[value])
+  values
+}
 
 // Adds a value, whose number is the graph's size before the call. It starts on demand.
 pub fn Graph.add(edit self, take inputs: List<Size>) {
@@ -44,6 +70,55 @@ pub fn Graph.add(edit self, take inputs: List<Size>) {
   @inputs.push(inputs)
   @modes.push(:on_demand)
   @pins.push(none)
+  @max_rank += 1
+  @ranks.push(@max_rank)
+}
+
+// Ranks these values beyond all the others in this direction, and keeps their own order.
+pub fn Graph.move(edit self, direction: Direction, values: Set<Size>) {
+  proved require @is_closed(direction, values)
+  claim @inputs == old @inputs and @modes == old @modes and @pins == old @pins
+  claim every value in values {
+    every other in 0..@size() { values.has(other) or @is_beyond(direction, value, other) }
+  }
+
+  ascending = values.keys().sorted_by(value => @ranks[value])
+  first = if direction == :to_dependents { @max_rank + 1 } else { @min_rank - ascending.size }
+  for at, value in ascending { @ranks[value] = first + at }
+  @min_rank = min(@min_rank, first)
+  @max_rank = max(@max_rank, first + ascending.size)
+}
+
+// Gives a value other inputs, which have to suit its rank and its mode already.
+pub fn Graph.rewire(edit self, value: Size, take inputs: List<Size>) {
+  require value < @size(), every input in inputs { input < @size() }
+  proved require every input in inputs { @ranks[input] < @ranks[value] }
+  proved require @modes[value] == :on_demand or every input in inputs { @modes[input] == :eager }
+  claim @inputs == (old @inputs).with_item_at(value, old inputs)
+  claim @modes == old @modes and @pins == old @pins
+
+  // An input that stays is left alone, since it may have a great many dependents.
+  before = Set.of(@inputs[value])
+  after = Set.of(inputs)
+  for input in before {
+    if not after.has(input) { unlist(edit @dependents[input], value) }
+  }
+
+  for input in after {
+    if not before.has(input) { @dependents[input].push(value) }
+  }
+
+  @inputs[value] = inputs
+}
+
+// Frees the spare room too, or every value that was once popular would still hold its share.
+fn unlist(edit values: List<Size>, value: Size) {
+  claim every other: Size {
+    values.has(other) == (other != value and (old values).has(other))
+  }
+
+  values.retain(other => other != value)
+  values.shrink_to_fit()
 }
 
 // Makes a switch, unless it would break a pin or leave an eager value with an on-demand input.
@@ -103,10 +178,28 @@ pub spec fn is_sound(inputs: [List<Size>], modes: [Mode]) -> Bool {
   }
 }
 
-// Each value comes after its inputs.
-pub spec fn is_ordered(inputs: [List<Size>]) -> Bool {
-  every value in 0..inputs.size {
-    every input in inputs[value] { input < value }
+// Each value is ranked above its inputs.
+pub spec fn is_ordered(inputs: [List<Size>], ranks: [Int]) -> Bool {
+  ranks.size == inputs.size and every value in 0..inputs.size {
+    every input in inputs[value] { input < inputs.size and ranks[input] < ranks[value] }
+  }
+}
+
+pub spec fn Graph.by_rank(self) -> [Int] {
+  range_list(0, @size()).sorted_by(value => @ranks.get(value) else 0)
+}
+
+pub spec fn Graph.is_beyond(self, direction: Direction, value: Size, other: Size) -> Bool {
+  value < @size() and other < @size() and match direction {
+    :to_dependents => @ranks[value] > @ranks[other]
+    :to_inputs => @ranks[value] < @ranks[other]
+  }
+}
+
+// No edge in this direction leads out of the set.
+pub spec fn Graph.is_closed(self, direction: Direction, values: Set<Size>) -> Bool {
+  every value in values {
+    value < @size() and every other in @neighbors(direction, value) { values.has(other) }
   }
 }
 
@@ -124,11 +217,20 @@ pub spec fn is_reverse(inputs: [List<Size>], dependents: [List<Size>]) -> Bool {
 }
 
 // The value is `other`, or depends on it through any chain of inputs.
-pub spec fn depends_on(inputs: [List<Size>], value: Int, other: Int) -> Bool {
-  decreases max(value, 0)
-  claim if result { other <= value }
+pub spec fn Graph.depends_on(self, value: Int, other: Int) -> Bool {
+  decreases (@ranks.get(value) else @min_rank) - @min_rank
+  claim if result and value != other {
+    0 <= value < @size() and 0 <= other < @size() and @ranks[other] < @ranks[value]
+  }
 
   if value == other { return true }
-  0 <= value < inputs.size
-    and any input in inputs[value] { input < value and depends_on(inputs, input, other) }
+  0 <= value < @size() and any input in @inputs[value] { @depends_on(input, other) }
+}
+
+// A write reaches all that depends on its source, and a read reaches all that its value depends on.
+pub spec fn reaches(graph: Graph, direction: Direction, origin: Int, value: Int) -> Bool {
+  match direction {
+    :to_dependents => graph.depends_on(value, origin)
+    :to_inputs => graph.depends_on(origin, value)
+  }
 }

@@ -39,3 +39,18 @@ test "a pinned value can't be switched until it's unpinned" {
   graph.unpin(0)
   expect graph.apply(Switch { value: 0, to: :eager }) succeeds
 }
+
+test "values that are moved keep their own order" {
+  var graph = diamond()
+  graph.move(:to_dependents, Set.of([3, 1]))
+  expect graph.in_order() == [0, 2, 1, 3]
+  graph.move(:to_inputs, Set.of([1, 0]))
+  expect graph.in_order() == [0, 1, 2, 3]
+}
+
+test "an input that's dropped forgets its dependent, however often it was listed" {
+  var graph = diamond()
+  graph.add([1, 2, 1])
+  graph.rewire(4, [3, 2, 3])
+  expect graph.dependents == [[1, 2], [3], [3, 4], [4], []]
+}

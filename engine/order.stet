@@ -16,7 +16,7 @@ pub fn switches_for(graph: Graph, values: [Size]) -> List<Switch> {
 
   claim if values.all_distinct(value => value) { result.all_distinct(switch => switch.value) }
 
-  ascending = values.sorted()
+  ascending = values.sorted_by(value => graph.ranks[value])
   var switches = List<Switch>()
   for at, value in reverse ascending {
     invariant every switch in switches { ascending[at..].has(switch.value) }
@@ -35,7 +35,7 @@ pub fn switches_for(graph: Graph, values: [Size]) -> List<Switch> {
       graph.modes[switch.value] == :eager or ascending[..at].has(switch.value)
     }
 
-    // A value's inputs have lower numbers, so any that had to turn eager already have.
+    // A value's inputs have lower ranks, so any that had to turn eager already have.
     invariant is_safe_order(graph.inputs, graph.modes, switches)
     invariant every other in 0..graph.size() {
       after(graph.modes, switches)[other]

@@ -5,7 +5,7 @@ test "any sound boundary is reached by safe steps, in whatever order its values 
   seed: Int,
 ) {
   var rng = random.new(seed)
-  graph = samples.random_graph(edit rng, 6)
+  graph = samples.any_graph(edit rng, 6)
   for target in samples.sound_boundaries(graph) {
     var values = List<Size>()
     for value, mode in target {

@@ -27,7 +27,7 @@ test "a pin that contradicts another is refused, even at a distance" {
 
 test "a pin is refused only if no boundary keeps it, and switches only what it must" (seed: Int) {
   var rng = random.new(seed)
-  before = samples.random_graph(edit rng, 7)
+  before = samples.any_graph(edit rng, 7)
   boundaries = samples.allowed_boundaries(before)
   for value in 0..before.size() {
     for mode in Mode.all {

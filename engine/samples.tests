@@ -25,6 +25,35 @@ pub fn random_graph(edit rng: random.Rng, size: Size) -> Graph {
   graph
 }
 
+// Returns the same graph with its numbers in any order, as edits leave them, and each new number.
+pub fn shuffled(graph: Graph, edit rng: random.Rng) -> (Graph, List<Size>) {
+  var numbers = graph.in_order(), mixed = Graph.new()
+  rng.shuffle(edit numbers)
+  for _ in numbers { mixed.add([]) }
+  for value in graph.in_order() {
+    number = numbers[value]
+    mixed.move(:to_dependents, Set.of([number]))
+    mixed.rewire(number, graph.inputs[value].map(input => numbers[input]))
+    mixed.apply(Switch { value: number, to: graph.modes[value] }) catch _ { panic("it was sound") }
+    if graph.pins[value] is not none { mixed.pin_in_place(number) }
+  }
+
+  (mixed, numbers)
+}
+
+// A random graph, which is shuffled half of the time.
+pub fn any_graph(edit rng: random.Rng, size: Size) -> Graph {
+  graph = random_graph(edit rng, size)
+  if rng.chance(0.5) { shuffled(graph, edit rng).0 } else { graph }
+}
+
+// Puts each item at its value's new number.
+pub fn renumbered<T: Copy>(items: [T], numbers: [Size]) -> List<T> {
+  var moved = copy items
+  for value, item in items { moved[numbers[value]] = item }
+  moved
+}
+
 // Every choice of modes in which the inputs of eager values are eager.
 pub fn sound_boundaries(graph: Graph) -> List<List<Mode>> {
   var found = List<List<Mode>>()

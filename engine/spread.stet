@@ -4,10 +4,10 @@
 
 part lemmas/spread
 
-import ./graph { Graph }
+import ./graph { Direction, Graph, reaches }
 import ./subsets { SubsetSums, batch_size, lookups_add_the_terms, picks }
 import ./sums { are_floats_of, float_sum, is_amount, sum_of_batches, sum_of_runs, sum_of_terms }
-import ./wave { Direction, Wave, reaches }
+import ./wave { Wave }
 
 // For each value, the sum of its own rate and those of all that it depends on.
 pub fn to_dependents(graph: Graph, rates: [F64]) -> List<F64> {
@@ -33,8 +33,8 @@ inline fn spread(graph: Graph, direction: Direction, rates: [F64]) -> List<F64> 
     identical(total, total_reaching(graph, direction, rates, value))
   }
 
-  origins = find_origins(rates)
-  var totals = List.filled(rates.size, 0.0), wave = Wave.new(graph)
+  origins = find_origins(graph, rates)
+  var totals = List.filled(rates.size, 0.0), wave = Wave.new(graph, direction)
   for number in 0..origins.size.ceil_div(batch_size) {
     // Each total has the terms of the batches so far.
     invariant every value in 0..graph.size() {
@@ -45,7 +45,7 @@ inline fn spread(graph: Graph, direction: Direction, rates: [F64]) -> List<F64> 
     batch = origins[first..min(first + batch_size, origins.size)]
     batch_rates = batch.map(origin => rates[origin])
     table = SubsetSums.of(batch_rates)
-    prove is_batch(rates, number, batch)
+    prove is_batch(graph, rates, number, batch)
     wave.start(graph, direction, batch)
     spec var visited = List<Size>()
     while wave.advance(graph, direction) is some((value, bits)) {
@@ -97,18 +97,14 @@ inline fn spread(graph: Graph, direction: Direction, rates: [F64]) -> List<F64> 
   totals
 }
 
-fn find_origins(rates: [F64]) -> List<Size> {
-  claim result.size == with_a_rate(rates).size
-    and every at, origin in result { origin == with_a_rate(rates)[at] and origin < rates.size }
-
-  var origins = List<Size>()
-  for value, rate in rates {
-    invariant origins == range_list(0, value).filter(each => rates[each] > 0.0)
-
-    if rate > 0.0 { origins.push(value) }
+// Neighbors in rank tend to reach the same values, so they're best sent in the same batch.
+fn find_origins(graph: Graph, rates: [F64]) -> List<Size> {
+  require rates.size == graph.size()
+  claim result.size == with_a_rate(graph, rates).size and every at, origin in result {
+    origin == with_a_rate(graph, rates)[at] and origin < rates.size
   }
 
-  origins
+  graph.in_order().filter(value => rates[value] > 0.0)
 }
 
 // The sum has one term for each origin that reaches the value, however many paths lead there.
@@ -118,14 +114,14 @@ pub spec fn total_reaching(graph: Graph, direction: Direction, rates: [F64], val
 
 // Each origin's rate if it reaches this value, and otherwise zero.
 spec fn arriving(graph: Graph, direction: Direction, rates: [F64], value: Int) -> [F64] {
-  with_a_rate(rates)
+  with_a_rate(graph, rates)
     .map(origin => if reaches(graph, direction, origin, value) { rates[origin] } else { 0.0 })
 }
 
-spec fn with_a_rate(rates: [F64]) -> [Int] {
+spec fn with_a_rate(graph: Graph, rates: [F64]) -> [Int] {
   claim every origin in result { 0 <= origin < rates.size and rates[origin] > 0.0 }
 
-  range_list(0, rates.size).filter(value => rates[value] > 0.0)
+  graph.by_rank().filter(value => (rates.get(value) else 0.0) > 0.0)
 }
 
 // With whole numbers nothing is rounded, so a total is the ordinary sum over all that reach the
@@ -137,13 +133,13 @@ pub proof fn each_counts_once(
   counts: [Size],
   value: Int,
 ) {
-  require are_floats_of(rates, counts)
+  require are_floats_of(rates, counts), rates.size == graph.size()
   claim total_reaching(graph, direction, rates, value)
     == F64(range_list(0, counts.size)
       .sum(origin => if reaches(graph, direction, origin, value) { counts[origin] } else { 0 }))
 
   spec parts =
-    with_a_rate(rates).map(origin => count_reaching(graph, direction, counts, origin, value))
+    with_a_rate(graph, rates).map(origin => count_reaching(graph, direction, counts, origin, value))
   origins_have_every_count(graph, direction, rates, counts, value, rates.size)
   prove parts.sum() == range_list(0, counts.size)
     .sum(origin => count_reaching(graph, direction, counts, origin, value))

@@ -43,4 +43,9 @@ test "it agrees with a search from each value, across several batches" (size: u8
 
   expect to_dependents(graph, rates) == downstream
   expect to_inputs(graph, rates) == upstream
+
+  (mixed, numbers) = samples.shuffled(graph, edit rng)
+  mixed_rates = samples.renumbered(rates, numbers)
+  expect to_dependents(mixed, mixed_rates) == samples.renumbered(downstream, numbers)
+  expect to_inputs(mixed, mixed_rates) == samples.renumbered(upstream, numbers)
 }

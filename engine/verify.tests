@@ -6,7 +6,7 @@ test "it accepts what the search finds" (size: u8, seed: Int) {
   var rng = random.new(seed)
   graph = samples.random_graph(edit rng, size)
   gains = List.filled_by(size, value => i128(rng.between(-300, 300) + 2 * value - size))
-  expect is_best(graph, List.filled(size, false), gains, minimum_cut(graph.inputs, gains))
+  expect is_best(graph, List.filled(size, false), gains, minimum_cut(graph, gains))
 }
 
 // Value 1 needs value 0, both are on demand, and value 1 pays this much toward value 0.

@@ -12,14 +12,14 @@ proof fn first_in_turn_is_delivered(
   require value < graph.size(), before.bits.size == graph.size(), after.bits.size == graph.size()
   require before.bits[value] != 0
   require every other in 0..graph.size() {
-    before.bits[other] == 0 or direction.turn(graph, value) <= direction.turn(graph, other)
+    before.bits[other] == 0 or not graph.is_beyond(direction, value, other)
   }
 
   require every other in 0..graph.size() {
     after.bits[other]
       == if other == value {
         0
-      } else if direction.targets(graph, value).has(other) {
+      } else if graph.neighbors(direction, value).has(other) {
         before.bits[other] | before.bits[value]
       } else {
         before.bits[other]
@@ -33,7 +33,7 @@ proof fn first_in_turn_is_delivered(
       has_bit(after.bits[other], bit)
         == (other != value
           and (has_bit(before.bits[other], bit)
-            or (has_bit(before.bits[value], bit) and direction.targets(graph, value).has(other))))
+            or (has_bit(before.bits[value], bit) and graph.neighbors(direction, value).has(other))))
     }
   }
 
@@ -53,12 +53,12 @@ proof fn first_in_turn_is_delivered(
 
 proof fn reaches_by_a_target(graph: Graph, direction: Direction, origin: Size, value: Size) {
   require origin < graph.size(), value < graph.size()
-  claim every target in direction.targets(graph, origin) {
+  claim every target in graph.neighbors(direction, origin) {
     target < graph.size() and target != origin
   }
 
   claim (origin != value and reaches(graph, direction, origin, value))
-    == any target in direction.targets(graph, origin) { reaches(graph, direction, target, value) }
+    == any target in graph.neighbors(direction, origin) { reaches(graph, direction, target, value) }
 
   if direction == :to_dependents { depends_by_a_dependent(graph, value, origin) }
 }
@@ -66,13 +66,13 @@ proof fn reaches_by_a_target(graph: Graph, direction: Direction, origin: Size, v
 // `depends_on` follows a chain from one end. This follows it from the other.
 proof fn depends_by_a_dependent(graph: Graph, value: Size, other: Size) {
   require value < graph.size(), other < graph.size()
-  decreases value
-  claim (value != other and depends_on(graph.inputs, value, other))
-    == any dependent in graph.dependents[other] { depends_on(graph.inputs, value, dependent) }
+  decreases graph.ranks[value] - graph.min_rank
+  claim (value != other and graph.depends_on(value, other))
+    == any dependent in graph.dependents[other] { graph.depends_on(value, dependent) }
 
   prove every input in graph.inputs[value] {
-    (input != other and depends_on(graph.inputs, input, other))
-      == any dependent in graph.dependents[other] { depends_on(graph.inputs, input, dependent) }
+    (input != other and graph.depends_on(input, other))
+      == any dependent in graph.dependents[other] { graph.depends_on(input, dependent) }
   } by {
     depends_by_a_dependent(graph, input, other)
   }

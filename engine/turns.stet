@@ -1,0 +1,62 @@
+// The graph as a wave sees it. Each value has a turn, and each edge leads to a later one. The edges
+// are copied out in that order, so that a wave is as quick however the values are numbered.
+
+import ./graph { Direction, Graph }
+
+pub type Turns {
+  // Whose each turn is, and each value's turn.
+  pub readonly values: List<Size>,
+  pub readonly of: List<Size>,
+  // The turns that the edges lead to, and where each turn's edges start among them.
+  targets: List<Size>,
+  starts: List<Size>,
+}
+
+pub fn Turns.new(graph: Graph, direction: Direction) -> Turns {
+  claim result.suit(graph, direction)
+
+  var values = graph.in_order(), of = List<Size>.filled(graph.size(), 0)
+  if direction == :to_inputs { values.reverse() }
+  for turn, value in values { of[value] = turn }
+
+  var targets = List<Size>(), starts: List<Size> = [0]
+  for value in values {
+    for target in graph.neighbors(direction, value) { targets.push(of[target]) }
+    starts.push(targets.size)
+  }
+
+  Turns { values, of, targets, starts }
+}
+
+// The turns of the neighbors of the value that has this one.
+pub inline fn Turns.targets_of(self, turn: Size) -> [Size] {
+  @targets[@starts[turn]..@starts[turn + 1]]
+}
+
+// Each value has one turn, those beyond it have later ones, and the edges are the graph's.
+pub spec fn Turns.suit(self, graph: Graph, direction: Direction) -> Bool {
+  is_schedule(graph, direction, @values, @of)
+    and @starts.size == graph.size() + 1
+    and every turn, value in @values {
+      has_run(@targets, @starts[turn], @starts[turn + 1], graph.neighbors(direction, value), @of)
+    }
+}
+
+spec fn is_schedule(graph: Graph, direction: Direction, values: [Size], of: [Size]) -> Bool {
+  values.size == graph.size()
+    and of.size == graph.size()
+    and (every turn, value in values { value < graph.size() and of[value] == turn })
+    and (every value, turn in of { turn < graph.size() and values[turn] == value })
+    and every value in 0..graph.size() {
+      every other in 0..graph.size() {
+        not graph.is_beyond(direction, other, value) or of[value] < of[other]
+      }
+    }
+}
+
+// This part of `targets` has the turns of these values.
+spec fn has_run(targets: [Size], start: Int, end: Int, values: [Size], of: [Size]) -> Bool {
+  0 <= start <= end <= targets.size
+    and end - start == values.size
+    and every at, value in values { of.get(value) == targets[start + at] }
+}
