@@ -4,8 +4,10 @@
 pub module
 
 import ./engine/decide { Price, is_cheapest, running_cost, saves_too_much, switching_cost }
+import ./engine/edits
 import ./engine/fading
 import ./engine/graph { Graph, Pinned, Switch, Unsound }
+import ./engine/loops { Loop }
 import ./engine/order { after, is_direct }
 import ./engine/pins { is_allowed_order, takes_at_least }
 import ./engine/pricing { Traffic, Usage }
@@ -59,6 +61,8 @@ pub type Problem =
   | pinned(Text, Mode)
   | needs_eager_input(Text, Text)
   | too_costly
+  // Each value would be an input of the one before it, and the first an input of the last.
+  | depends_on_itself(List<Text>)
 
 Problem is Shown {
   fn text(self) -> Text {
@@ -71,6 +75,7 @@ Problem is Shown {
       :needs_eager_input(name, input) =>
         "{name} can't be eager while its input {input} is on demand"
       :too_costly => "the predicted costs are more than a Duration can hold"
+      :depends_on_itself(names) => "these would be a loop of inputs: {names.join(", ")}"
     }
   }
 }
@@ -108,6 +113,7 @@ pub type Planner {
   claim every pub method {
     @has_every_value_of(old self) and identical(@settings, old @settings)
   }
+  claim every pub method except [set_inputs] { (old @graph.inputs).is_prefix_of(@graph.inputs) }
   claim every pub method except [unpin] {
     every value, pin in old @graph.pins { pin is none or @graph.pins.get(value) == some(pin) }
   }
@@ -172,15 +178,7 @@ pub fn Planner.add_derived(
     identical(self, old self)
   }
 
-  var numbers = List<Size>()
-  for at, input in inputs {
-    invariant numbers.size == at
-      and every done in 0..at { @numbers.get(inputs[done]) == numbers[done] }
-
-    numbers.push(@number(input))
-  }
-
-  _ = @add(name, numbers, Usage.new(now, compute_time, switch_overhead))
+  _ = @add(name, @numbers_of(inputs), Usage.new(now, compute_time, switch_overhead))
 }
 
 fn Planner.add(edit self, name: Str, take inputs: List<Size>, take usage: Usage) -> Size
@@ -195,6 +193,35 @@ fn Planner.add(edit self, name: Str, take inputs: List<Size>, take usage: Usage)
   @is_source.push(false)
   @usages.push(usage)
   value
+}
+
+// Gives a derived value a whole new list of inputs, and keeps all else about it. Returns the steps
+// that this took, which are recorded already, for you to carry out in order before you change the
+// real inputs. An eager value turns all that it will depend on eager. If a pin forbids that, it
+// goes on demand instead, with all that depends on it.
+pub fn Planner.set_inputs(edit self, name: Str, inputs: [Str]) -> List<Step> fails Problem {
+  (value, numbers) = @numbers_for_edit(name, inputs)
+  switches = edits.set_inputs(edit @graph, value, numbers) catch e {
+    match e {
+      Loop(found) => fail :depends_on_itself(@names_of(found.values))
+      Pinned(pin) => fail :pinned(@names[pin.value], :eager)
+    }
+  }
+
+  @steps(switches)
+}
+
+// Returns the steps that `set_inputs` would take, or fails as it would, and changes nothing.
+pub fn Planner.steps_to_set_inputs(self, name: Str, inputs: [Str]) -> List<Step> fails Problem {
+  (value, numbers) = @numbers_for_edit(name, inputs)
+  switches = edits.preview(@graph, value, numbers) catch e {
+    match e {
+      Loop(found) => fail :depends_on_itself(@names_of(found.values))
+      Pinned(pin) => fail :pinned(@names[pin.value], :eager)
+    }
+  }
+
+  @steps(switches)
 }
 
 // Returns none if there's no such value. A source is always eager.
@@ -224,7 +251,7 @@ pub fn Planner.dependents(self, name: Str) -> List<Text> fails Problem {
     }
   }
 
-  @names_of(Set.of(@graph.dependents[@number(name)]).keys())
+  @names_of(Set.of(@graph.dependents[@number(name)]).keys().sorted())
 }
 
 // Reports reads from outside the graph. Leave out those that one value makes of its inputs.
@@ -485,6 +512,26 @@ fn Planner.number(self, name: Str) -> Size fails Problem {
   @numbers.get(name) else fail :unknown_name(name)
 }
 
+fn Planner.numbers_of(self, names: [Str]) -> List<Size> fails Problem {
+  var numbers = List<Size>()
+  for at, name in names {
+    invariant numbers.size == at
+      and every done in 0..at { @numbers.get(names[done]) == numbers[done] }
+
+    numbers.push(@number(name))
+  }
+
+  numbers
+}
+
+// The value and the inputs that an edit names. An unknown name is refused before a source is.
+fn Planner.numbers_for_edit(self, name: Str, inputs: [Str]) -> (Size, List<Size>) fails Problem {
+  value = @number(name)
+  numbers = @numbers_of(inputs)
+  if @is_source[value] { fail :not_derived(name) }
+  (value, numbers)
+}
+
 fn Planner.derived_number(self, name: Str) -> Size fails Problem {
   value = @number(name)
   if @is_source[value] { fail :not_derived(name) }
@@ -602,11 +649,9 @@ spec fn Planner.has_added(self, before: Planner, name: Str, inputs: [Str]) -> Bo
     and every at, input in inputs { before.numbers.get(input) == added[at] }
 }
 
-// No value has been removed, or had its name, its kind or its inputs changed.
+// No value has been removed, or had its name or its kind changed.
 spec fn Planner.has_every_value_of(self, before: Planner) -> Bool {
-  before.names.is_prefix_of(@names)
-    and before.is_source.is_prefix_of(@is_source)
-    and before.graph.inputs.is_prefix_of(@graph.inputs)
+  before.names.is_prefix_of(@names) and before.is_source.is_prefix_of(@is_source)
 }
 
 spec fn Planner.keeps_modes_and_pins_of(self, before: Planner) -> Bool {

@@ -1,8 +1,8 @@
 // Pins a value to a mode that it may not be in yet. That can drag others along: an eager value
 // needs its inputs to be eager, and an on-demand one needs its dependents to be on demand.
 
-import ./graph { Graph, Mode, Pinned, Switch, is_sound }
-import ./order { after, flipped, is_safe_order, switches_for }
+import ./graph { Direction, Graph, Mode, Pinned, Switch, is_sound, reaches }
+import ./order { after, flipped, is_direct, is_safe_order, switches_for }
 
 // Returns the switches that put a value in a mode, or fails with a pinned value that's in the way.
 pub fn switches_to(graph: Graph, value: Size, mode: Mode) -> List<Switch> fails Pinned {
@@ -17,14 +17,32 @@ pub fn switches_to(graph: Graph, value: Size, mode: Mode) -> List<Switch> fails 
 
   claim if succeeds { takes_at_least(graph, value, mode, result.size) }
 
-  values = dragged(graph, value, mode)
-  for other in values {
+  switches = switches_to_all(graph, [value], mode)
+  proof dragged_values_must_switch(graph, value, mode, switches)
+  switches
+}
+
+// The same for several values at once.
+pub fn switches_to_all(graph: Graph, values: [Size], mode: Mode) -> List<Switch> fails Pinned {
+  require every value in values { value < graph.size() }
+  claim if fails pin { is_in_the_way(graph, values, mode, pin.value) }
+  claim if succeeds {
+    not is_forbidden(graph, values, mode)
+      and is_allowed_order(graph, result)
+      and is_direct(graph.modes, result)
+      and after(graph.modes, result) == dragged_modes(graph, values, mode)
+  }
+
+  claim if succeeds {
+    every switch in result { follows(graph, values, mode, switch.value) }
+  }
+
+  switching = dragged(graph, values, mode)
+  for other in switching {
     if graph.pins[other] is not none { fail Pinned { value: other } }
   }
 
-  switches = switches_for(graph, values)
-  proof dragged_values_must_switch(graph, value, mode, switches)
-  switches
+  switches_for(graph, switching)
 }
 
 // Puts a value in a mode and pins it there. Returns the switches that it made.
@@ -46,45 +64,63 @@ pub fn pin(edit graph: Graph, value: Size, mode: Mode) -> List<Switch> fails Pin
   claim if succeeds { result == switches_to(old graph, value, mode) }
 
   switches = switches_to(graph, value, mode)
+  make(edit graph, switches)
+  graph.pin_in_place(value)
+  switches
+}
+
+pub fn make(edit graph: Graph, switches: [Switch]) {
+  proved require is_allowed_order(graph, switches)
+  claim graph.modes == after(old graph.modes, switches)
+  claim graph.inputs == old graph.inputs and graph.pins == old graph.pins
+  claim graph.ranks == old graph.ranks
+
   for at, switch in switches {
     invariant graph.modes == after(old graph.modes, switches[..at])
 
     graph.apply(switch) catch _ { panic("the switches are in a safe order, and break no pin") }
   }
-
-  graph.pin_in_place(value)
-  switches
 }
 
-// The values that have to switch if this one is to be in this mode. The search stops at those that
+// The values that have to switch if these are to be in this mode. The search stops at those that
 // are in it already, so a pin costs no more in a large graph than in a small one.
-fn dragged(graph: Graph, value: Size, mode: Mode) -> List<Size> {
-  require value < graph.size()
-  claim every other in result { is_dragged(graph, value, mode, other) }
+fn dragged(graph: Graph, values: [Size], mode: Mode) -> List<Size> {
+  require every value in values { value < graph.size() }
+  claim every other in result {
+    graph.modes.get(other) == mode.other and follows(graph, values, mode, other)
+  }
+
   claim result.all_distinct(other => other)
-  claim flipped(graph.modes, result)[value] == mode
+  claim every value in values { flipped(graph.modes, result)[value] == mode }
   claim is_sound(graph.inputs, flipped(graph.modes, result))
 
-  if graph.modes[value] == mode { return [] }
-  var found: List<Size> = [value], seen = Set.of([value]), done: Size = 0
+  var seen = Set.of(values.filter(value => graph.modes[value] != mode))
+  var found = seen.keys(), done: Size = 0
   while done < found.size {
-    invariant found.has(value) and done <= found.size
+    invariant done <= found.size
+    invariant every value in values { graph.modes[value] == mode or found.has(value) }
     invariant found.all_distinct(each => each)
     invariant every other: Size { seen.has(other) == found.has(other) }
-    invariant every other in found { is_dragged(graph, value, mode, other) }
+    invariant every other in found {
+      graph.modes.get(other) == mode.other and follows(graph, values, mode, other)
+    }
+
     invariant every at in 0..done {
-      every other in followers(graph, found[at], mode) {
+      every other in graph.neighbors(pull(mode), found[at]) {
         graph.modes[other] == mode or seen.has(other)
       }
     }
 
-    next = followers(graph, found[done], mode)
+    next = graph.neighbors(pull(mode), found[done])
     spec found_before = found
     for place, other in next {
       invariant found_before.is_prefix_of(found)
       invariant found.all_distinct(each => each)
       invariant every each: Size { seen.has(each) == found.has(each) }
-      invariant every each in found { is_dragged(graph, value, mode, each) }
+      invariant every each in found {
+        graph.modes.get(each) == mode.other and follows(graph, values, mode, each)
+      }
+
       invariant every each in next[..place] { graph.modes[each] == mode or seen.has(each) }
 
       if graph.modes[other] != mode and seen.add(other) { found.push(other) }
@@ -96,12 +132,36 @@ fn dragged(graph: Graph, value: Size, mode: Mode) -> List<Size> {
   found
 }
 
-// The neighbors that have to be in this mode whenever this value is.
-fn followers(graph: Graph, value: Size, mode: Mode) -> [Size] {
-  match mode {
-    :eager => graph.inputs[value]
-    :on_demand => graph.dependents[value]
+// Which neighbors have to be in this mode whenever a value is.
+table pull(mode: Mode) -> Direction {
+  :eager     => :to_inputs
+  :on_demand => :to_dependents
+}
+
+// All that an eager value depends on is eager, and all that depends on an on-demand one is on
+// demand.
+pub spec fn follows(graph: Graph, values: [Size], mode: Mode, other: Int) -> Bool {
+  any value in values {
+    if mode == :eager { graph.depends_on(value, other) } else { graph.depends_on(other, value) }
   }
+}
+
+// The modes once these values and all that follow them are in this mode, and nothing else has
+// switched.
+pub spec fn dragged_modes(graph: Graph, values: [Size], mode: Mode) -> [Mode] {
+  range_list(0, graph.size())
+    .map(other => if follows(graph, values, mode, other) { mode } else { graph.modes[other] })
+}
+
+// `other` would have to follow these values, but it's pinned to the other mode.
+pub spec fn is_in_the_way(graph: Graph, values: [Size], mode: Mode, other: Int) -> Bool {
+  0 <= other < graph.size()
+    and graph.pins[other] == mode.other
+    and follows(graph, values, mode, other)
+}
+
+pub spec fn is_forbidden(graph: Graph, values: [Size], mode: Mode) -> Bool {
+  any other in 0..graph.size() { is_in_the_way(graph, values, mode, other) }
 }
 
 // Whether `other` isn't in this mode, but has to be whenever `value` is.

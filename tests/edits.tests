@@ -23,6 +23,24 @@ fn site() -> (Planner, MonotonicTime) fails Problem {
   (planner, now)
 }
 
+fn eager(name: Str) -> Step { Step { name, to: :eager } }
+
+fn on_demand(name: Str) -> Step { Step { name, to: :on_demand } }
+
+// Each derived value, with how often it's needed and how often it changes.
+fn rates(planner: Planner, now: MonotonicTime) -> List<Text> fails Problem {
+  planner.estimates(now).map(
+    each => "{each.name} {each.reads_per_second.to_fixed(3)} {each.changes_per_second.to_fixed(3)}"
+  )
+}
+
+// All that can be seen of the site, apart from its pins.
+fn view(planner: Planner, now: MonotonicTime) -> Text fails Problem {
+  names = ["ann", "bob", "feed", "page", "cat", "ranked", "top"]
+  edges = names.map(name => (planner.inputs(name), planner.dependents(name)))
+  "{edges} {planner.estimates(now)}"
+}
+
 test "inputs come as first listed and dependents as added, with no repeats" {
   var (planner, now) = site()
   planner.add_derived("digest", ["top", "ann", "top", "bob", "ann"], now, 1ms)
@@ -31,4 +49,88 @@ test "inputs come as first listed and dependents as added, with no repeats" {
   expect planner.inputs("ann") == [] and planner.dependents("digest") == []
   expect planner.inputs("dan") fails :unknown_name("dan")
   expect planner.dependents("dan") fails :unknown_name("dan")
+}
+
+test "past reports travel by the new inputs alone" {
+  var (planner, now) = site()
+  expect rates(planner, now)[..2] == ["feed 2.070 0.104", "page 2.070 0.104"]
+  expect planner.set_inputs("feed", ["bob", "ann", "bob"]) == []
+  expect planner.inputs("feed") == ["bob", "ann"]
+  expect rates(planner, now)[..2] == ["feed 2.070 1.139", "page 2.070 1.139"]
+  expect planner.set_inputs("feed", ["bob"]) == []
+  expect rates(planner, now)[..2] == ["feed 2.070 1.035", "page 2.070 1.035"]
+  expect planner.dependents("ann") == []
+  expect planner.set_inputs("feed", []) == []
+  expect rates(planner, now)[..2] == ["feed 2.070 0.000", "page 2.070 0.000"]
+}
+
+test "all that an eager value will depend on turns eager, as shown beforehand" {
+  var (planner, now) = site()
+  before = view(planner, now)
+  expect planner.steps_to_set_inputs("feed", ["ann", "top"]) == [eager("ranked"), eager("top")]
+  expect view(planner, now) == before
+  expect planner.set_inputs("feed", ["ann", "top"]) == [eager("ranked"), eager("top")]
+  expect planner.mode("ranked") == :eager and planner.mode("top") == :eager
+  expected: List<Text> = [
+    "feed 2.070 0.621", "page 2.070 0.621", "ranked 2.070 0.518", "top 2.070 0.518",
+  ]
+  expect rates(planner, now) == expected
+  expect planner.set_inputs("page", ["ranked", "feed"]) == []
+  expect rates(planner, now) == expected
+  expect planner.dependents("ranked") == ["page", "top"]
+}
+
+test "an input that's dropped stays eager until a plan says otherwise" {
+  var (planner, now) = site()
+  _ = planner.set_inputs("feed", ["ann", "top"])
+  expect planner.set_inputs("feed", ["ann"]) == []
+  expect planner.mode("ranked") == :eager and planner.mode("top") == :eager
+  expect rates(planner, now)[2..] == ["ranked 0.000 0.518", "top 0.000 0.518"]
+  plan = planner.plan(now)
+  expect plan.steps == [on_demand("top"), on_demand("ranked")]
+  expect plan.saving.float_seconds().to_fixed(3) == "7.763"
+}
+
+test "the value goes on demand if a pin forbids the other way, and is refused if pins forbid both" {
+  var (planner, now) = site()
+  _ = planner.pin("ranked", :on_demand)
+  _ = planner.pin("page", :eager)
+  before = view(planner, now)
+  expect planner.steps_to_set_inputs("feed", ["ann", "top"]) fails :pinned("page", :eager)
+  expect planner.set_inputs("feed", ["ann", "top"]) fails :pinned("page", :eager)
+  expect view(planner, now) == before
+  planner.unpin("page")
+  expect planner.set_inputs("feed", ["ann", "top"]) == [on_demand("page"), on_demand("feed")]
+  expect planner.plan(now).steps == []
+}
+
+test "an edit is refused for an unknown name, then for a source, then for a loop, then for pins" {
+  var (planner, now) = site()
+  _ = planner.set_inputs("feed", ["ann", "top"])
+  planner.add_derived("draft", [], now, 1ms)
+  _ = planner.pin("draft", :on_demand)
+  _ = planner.pin("page", :eager)
+  before = view(planner, now)
+  expect planner.set_inputs("ranked", ["cat", "page"]) fails :depends_on_itself([
+    "ranked", "page", "feed", "top",
+  ])
+  expect planner.set_inputs("feed", ["feed"]) fails :depends_on_itself(["feed"])
+  expect planner.set_inputs("feed", ["draft", "feed"]) fails :depends_on_itself(["feed"])
+  expect planner.set_inputs("feed", ["feed", "dan"]) fails :unknown_name("dan")
+  expect planner.set_inputs("eve", ["dan"]) fails :unknown_name("eve")
+  expect planner.set_inputs("ann", ["dan"]) fails :unknown_name("dan")
+  expect planner.set_inputs("ann", []) fails :not_derived("ann")
+  expect planner.set_inputs("ann", ["feed"]) fails :not_derived("ann")
+  expect view(planner, now) == before
+}
+
+test "an edit switches a value that's warming up, and leaves every warm-up as it was" {
+  var (planner, now) = site()
+  planner.add_derived("digest", ["bob"], now, 1h)
+  expect planner.set_inputs("feed", ["digest"]) == [eager("digest")]
+  expect planner.set_inputs("feed", ["ann"]) == []
+  expect planner.set_inputs("top", ["ann"]) == []
+  planner.record_read("top", now, 120)
+  expect planner.plan(now).steps == [eager("top")]
+  expect planner.plan(now + 1m).steps == [on_demand("digest"), eager("top")]
 }

@@ -19,7 +19,7 @@ test "a source is always eager, and a derived value starts on demand" {
   expect planner.unpin("posts") fails :not_derived("posts")
 }
 
-test "a name is used once, and inputs come first, so there can't be a cycle" {
+test "a name is used once, and inputs come first, so adding can't make a cycle" {
   var planner = chain()
   expect planner.add_source("feed", Clock.monotonic()) fails :name_in_use("feed")
   expect planner.add_derived("posts", [], Clock.monotonic(), 1ms) fails :name_in_use("posts")
@@ -83,4 +83,5 @@ test message {
   :too_costly                          => "the predicted costs are more than a Duration can hold"
   :pinned("feed", :eager)              => "feed is pinned to eager"
   :needs_eager_input("feed", "ranked") => "feed can't be eager while its input ranked is on demand"
+  :depends_on_itself(["feed", "top"])  => "these would be a loop of inputs: feed, top"
 }
