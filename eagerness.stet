@@ -63,6 +63,8 @@ pub type Problem =
   | too_costly
   // Each value would be an input of the one before it, and the first an input of the last.
   | depends_on_itself(List<Text>)
+  // The first is an input of the second, so it can't be removed.
+  | still_an_input(Text, Text)
 
 Problem is Shown {
   fn text(self) -> Text {
@@ -76,53 +78,99 @@ Problem is Shown {
         "{name} can't be eager while its input {input} is on demand"
       :too_costly => "the predicted costs are more than a Duration can hold"
       :depends_on_itself(names) => "these would be a loop of inputs: {names.join(", ")}"
+      :still_an_input(name, dependent) => "{name} is still an input of {dependent}"
     }
   }
 }
 
-// The graph's claims say that every input of an eager value is eager, and that pins are kept.
+// A removed value leaves its number vacant, for the next one that's added.
+type Kind = source | derived | vacant
+
+// The graph's claims say that every input of an eager value is eager, that pins are kept, and that
+// no value depends on itself.
 pub type Planner {
   graph: Graph,
   names: List<Text>,
   numbers: Map<Text, Size>,
-  is_source: List<Bool>,
+  kinds: List<Kind>,
   usages: List<Usage>,
+  // How many values were added before each one, including any that are gone.
+  serials: List<Int>,
+  next_serial: Int,
+  vacancies: List<Size>,
   pub readonly settings: Settings,
 }
-  claim @names.size == @graph.size() and @is_source.size == @graph.size()
-  claim @usages.size == @graph.size()
-  claim every value, name in @names { @numbers.get(name) == value }
-  claim every name, value in @numbers { value < @names.size and @names[value] == name }
+  claim @names.size == @graph.size() and @kinds.size == @graph.size()
+  claim @usages.size == @graph.size() and @serials.size == @graph.size()
+  claim every value, name in @names { @kinds[value] == :vacant or @numbers.get(name) == value }
+  claim every name, value in @numbers {
+    value < @names.size and @names[value] == name and @kinds[value] != :vacant
+  }
 
-  // A source is always fresh, so it counts as a value that's pinned to eager.
-  claim every value, is_source in @is_source { not is_source or @graph.pins[value] == :eager }
+  claim every serial in @serials { serial < @next_serial }
 
-  // A source takes no time, and a derived value is never written.
-  claim every value, usage in @usages {
-    if @is_source[value] {
-      usage.computes.is_new()
-        and usage.updates.is_new()
-        and usage.compute_guess == 0s
-        and usage.switch_overhead == 0s
-    } else {
-      usage.writes.is_new(usage.added)
+  // No value depends on one that's gone. A vacancy is pinned, so that plans pass over it.
+  claim every value, kind in @kinds {
+    if kind == :vacant {
+      @graph.dependents[value].is_empty()
+        and @graph.inputs[value].is_empty()
+        and @graph.pins[value] == :on_demand
     }
   }
 
+  claim @vacancies.all_distinct(value => value)
+  claim every value: Size { @vacancies.has(value) == (@kinds.get(value) == :vacant) }
+
+  // A source is always fresh, so it counts as a value that's pinned to eager.
+  claim every value, kind in @kinds {
+    if kind == :source {
+      @graph.pins[value] == :eager and @graph.inputs[value].is_empty()
+    }
+  }
+
+  // Only a derived value takes time, and only a source is written.
+  claim every value, usage in @usages {
+    @kinds[value] == :derived
+      or (usage.computes.is_new()
+        and usage.updates.is_new()
+        and usage.compute_guess == 0s
+        and usage.switch_overhead == 0s)
+  }
+
+  claim every value, usage in @usages {
+    @kinds[value] == :source or usage.writes.is_new(usage.added)
+  }
+
   // These also cover any method that's added later.
+  claim every pub method { identical(@settings, old @settings) }
+  claim every pub method except [remove] {
+    every value, kind in old @kinds { kind == :vacant or @has_value_of(old self, value) }
+  }
+
+  claim every pub method except [set_inputs, remove] {
+    every value, kind in old @kinds {
+      kind == :vacant or @graph.inputs.get(value) == (old @graph.inputs)[value]
+    }
+  }
+
+  claim every pub method except [unpin, remove] {
+    every value, pin in old @graph.pins {
+      (old @kinds)[value] == :vacant or pin is none or @graph.pins.get(value) == some(pin)
+    }
+  }
+
+  claim every pub method except [record_read, record_write, record_compute, record_update, remove] {
+    every value, kind in old @kinds {
+      kind == :vacant or (value < @usages.size and identical(@usages[value], (old @usages)[value]))
+    }
+  }
+
+  claim every pub method except [add_source, add_derived, remove] { @kinds == old @kinds }
+
+  // The lists only grow when there's no vacancy in them.
   claim every pub method {
-    @has_every_value_of(old self) and identical(@settings, old @settings)
+    @names.size == old @names.size or (old @vacancies).is_empty()
   }
-  claim every pub method except [set_inputs] { (old @graph.inputs).is_prefix_of(@graph.inputs) }
-  claim every pub method except [unpin] {
-    every value, pin in old @graph.pins { pin is none or @graph.pins.get(value) == some(pin) }
-  }
-
-  claim every pub method except [record_read, record_write, record_compute, record_update] {
-    @usages.size >= old @usages.size and identical(@usages[..old @usages.size], old @usages)
-  }
-
-  claim every pub method except [add_source, add_derived] { @names.size == old @names.size }
   claim every pub method {
     if fails { identical(self, old self) }
   }
@@ -130,16 +178,25 @@ pub type Planner {
 pub fn Planner.new(settings: Settings = Settings {}) -> Planner {
   claim result.names.is_empty() and identical(result.settings, settings)
 
-  Planner { graph: Graph.new(), names: [], numbers: Map(), is_source: [], usages: [], settings }
+  Planner {
+    graph: Graph.new(),
+    names: [],
+    numbers: Map(),
+    kinds: [],
+    usages: [],
+    serials: [],
+    next_serial: 0,
+    vacancies: [],
+    settings,
+  }
 }
 
 // Adds a value that's written and not computed, such as a table or a source file.
 pub fn Planner.add_source(edit self, name: Str, now: MonotonicTime) fails Problem {
-  claim @keeps_modes_and_pins_of(old self)
   claim fails == (old @numbers).has(name)
   claim if succeeds {
     @has_added(old self, name, [])
-      and @is_source.last() == true
+      and @kinds[@numbers[name]] == :source
       and @usage(name).is_new(now, 0s, 0s)
   } else {
     identical(self, old self)
@@ -151,7 +208,7 @@ pub fn Planner.add_source(edit self, name: Str, now: MonotonicTime) fails Proble
   }
 
   @graph.pin_in_place(value)
-  @is_source[value] = true
+  @kinds[value] = :source
 }
 
 // Adds a value that's computed from others, which have to be added first. It starts on demand.
@@ -165,13 +222,12 @@ pub fn Planner.add_derived(
   compute_time: Cost,
   switch_overhead: Cost = 0s,
 ) fails Problem {
-  claim @keeps_modes_and_pins_of(old self)
   claim succeeds
     == (not (old @numbers).has(name) and every input in inputs { (old @numbers).has(input) })
   claim if succeeds {
     @has_added(old self, name, inputs)
       and @is_derived(name)
-      and @graph.modes.last() == :on_demand
+      and @graph.modes[@numbers[name]] == :on_demand
       and @graph.pins[@numbers[name]] is none
       and @usage(name).is_new(now, compute_time, switch_overhead)
   } else {
@@ -186,13 +242,42 @@ fn Planner.add(edit self, name: Str, take inputs: List<Size>, take usage: Usage)
   proved require usage.writes.is_new(usage.added)
 
   if @numbers.has(name) { fail :name_in_use(name) }
-  value = @graph.size()
-  @graph.add(inputs)
-  @names.push(name)
+  value = @vacancies.pop() else @graph.size()
+  if value == @graph.size() {
+    @graph.add(inputs)
+    @names.push(name)
+    @kinds.push(:derived)
+    @usages.push(usage)
+    @serials.push(@next_serial)
+  } else {
+    @graph.reset(value, inputs)
+    @names[value] = name
+    @kinds[value] = :derived
+    @usages[value] = usage
+    @serials[value] = @next_serial
+  }
+
   @numbers[name] = value
-  @is_source.push(false)
-  @usages.push(usage)
+  @next_serial += 1
   value
+}
+
+// Forgets a value and all that was reported about it, and switches nothing. It's refused if the
+// value is an input of another, or if you've pinned it.
+pub fn Planner.remove(edit self, name: Str) fails Problem {
+  value = @number(name)
+  if @graph.dependents[value].min_by(dependent => @serials[dependent]) is some(earliest) {
+    fail :still_an_input(name, @names[earliest])
+  }
+
+  if @kinds[value] == :derived and @graph.pins[value] is some(mode) { fail :pinned(name, mode) }
+  @graph.reset(value, [])
+  @graph.pin_in_place(value)
+  @numbers.swap_remove(name)
+  @names[value] = ""
+  @kinds[value] = :vacant
+  @usages[value] = Usage.new(@usages[value].added, 0s, 0s)
+  @vacancies.push(value)
 }
 
 // Gives a derived value a whole new list of inputs, and keeps all else about it. Returns the steps
@@ -226,8 +311,8 @@ pub fn Planner.steps_to_set_inputs(self, name: Str, inputs: [Str]) -> List<Step>
 
 // Returns none if there's no such value. A source is always eager.
 pub fn Planner.mode(self, name: Str) -> Mode? {
-  claim (result is none) == not @names.has(name)
-  claim every value, each in @names { each != name or result == @graph.modes[value] }
+  claim (result is none) == not @numbers.has(name)
+  claim if @numbers.get(name) is some(value) { result == @graph.modes[value] }
 
   @graph.modes[try @numbers.get(name)]
 }
@@ -246,12 +331,12 @@ pub fn Planner.inputs(self, name: Str) -> List<Text> fails Problem {
 pub fn Planner.dependents(self, name: Str) -> List<Text> fails Problem {
   claim succeeds == @numbers.has(name)
   claim if succeeds {
-    (every each in result { @numbers.has(each) }) and every other, each in @names {
+    (every each in result { @numbers.has(each) }) and every each, other in @numbers {
       result.has(each) == @graph.inputs[other].has(@numbers[name])
     }
   }
 
-  @names_of(Set.of(@graph.dependents[@number(name)]).keys().sorted())
+  @names_of(Set.of(@graph.dependents[@number(name)]).keys().sorted_by(value => @serials[value]))
 }
 
 // Reports reads from outside the graph. Leave out those that one value makes of its inputs.
@@ -284,7 +369,7 @@ pub fn Planner.record_write(edit self, name: Str, when: MonotonicTime, count: Si
   }
 
   value = @number(name)
-  if not @is_source[value] { fail :not_a_source(name) }
+  if @kinds[value] != :source { fail :not_a_source(name) }
   @usages[value].writes.record(count, when, @settings.half_life)
 }
 
@@ -321,7 +406,7 @@ pub fn Planner.record_update(edit self, name: Str, when: MonotonicTime, took: Co
 
 // Returns the rates and prices of the derived values, in the order that they were added.
 pub fn Planner.estimates(self, now: MonotonicTime) -> List<Estimate> fails Problem {
-  spec derived = @derived_below(@names.size)
+  spec derived = @derived_as_added()
   claim if every value in derived { @predicted_price(value, now) is not none } {
     succeeds
   } else {
@@ -332,13 +417,13 @@ pub fn Planner.estimates(self, now: MonotonicTime) -> List<Estimate> fails Probl
     result.size == derived.size and every at, value in derived { @shows(result[at], value, now) }
   }
 
+  traffics = pricing.traffic(@graph, @usages, @settings, now)
   var estimates = List<Estimate>()
-  for value, traffic in pricing.traffic(@graph, @usages, @settings, now) {
-    invariant estimates.size == @derived_below(value).size
-      and every at, each in @derived_below(value) { @shows(estimates[at], each, now) }
+  for at, value in @derived_values() {
+    invariant estimates.size == at
+      and every done in 0..at { @shows(estimates[done], derived[done], now) }
 
-    if @is_source[value] { continue }
-    prove derived.has(value)
+    traffic = traffics[value]
     price = @price(value, traffic, now)
     estimates.push(Estimate {
       name: @names[value],
@@ -477,6 +562,15 @@ pub fn Planner.unpin(edit self, name: Str) fails Problem {
   @graph.unpin(@derived_number(name))
 }
 
+fn Planner.derived_values(self) -> List<Size> {
+  claim result == @derived_as_added()
+
+  var values =
+    List<Size>.filled_by(@kinds.size, value => value).filter(value => @kinds[value] == :derived)
+  values.sort_by_int(value => @serials[value])
+  values
+}
+
 // Says which values are too new for their rates to be trusted.
 fn Planner.warming_up(self, now: MonotonicTime) -> List<Bool> {
   claim result == @too_new(now)
@@ -528,18 +622,19 @@ fn Planner.numbers_of(self, names: [Str]) -> List<Size> fails Problem {
 fn Planner.numbers_for_edit(self, name: Str, inputs: [Str]) -> (Size, List<Size>) fails Problem {
   value = @number(name)
   numbers = @numbers_of(inputs)
-  if @is_source[value] { fail :not_derived(name) }
+  if @kinds[value] == :source { fail :not_derived(name) }
   (value, numbers)
 }
 
 fn Planner.derived_number(self, name: Str) -> Size fails Problem {
   value = @number(name)
-  if @is_source[value] { fail :not_derived(name) }
+  if @kinds[value] == :source { fail :not_derived(name) }
   value
 }
 
 fn Planner.names_of(self, values: [Size]) -> List<Text> {
   require every value in values { value < @names.size }
+  proved require every value in values { @kinds[value] != :vacant }
   claim @are_names_of(result, values)
 
   values.map(value => @names[value])
@@ -547,6 +642,7 @@ fn Planner.names_of(self, values: [Size]) -> List<Text> {
 
 fn Planner.steps(self, switches: [Switch]) -> List<Step> {
   require every switch in switches { switch.value < @names.size }
+  proved require every switch in switches { @kinds[switch.value] != :vacant }
   claim @switches(result) == switches and every step in result { @numbers.has(step.name) }
 
   switches.map(switch => Step { name: @names[switch.value], to: switch.to })
@@ -607,10 +703,10 @@ spec fn Planner.shows(self, estimate: Estimate, value: Int, now: MonotonicTime) 
     and estimate.switching_cost.micros() == price.switching
 }
 
-spec fn Planner.derived_below(self, end: Int) -> [Int] {
-  claim every value in 0..end { result.has(value) == (@is_source.get(value) == false) }
-
-  range_list(0, end).filter(value => @is_source.get(value) == false)
+spec fn Planner.derived_as_added(self) -> [Int] {
+  range_list(0, @kinds.size)
+    .filter(value => @kinds.get(value) == :derived)
+    .sorted_by(value => @serials.get(value) else 0)
 }
 
 // For each value, whether its warm-up ends after `now`. In microseconds, the sum can't be cut
@@ -630,7 +726,7 @@ spec fn Planner.is_best(self, plan: Plan, now: MonotonicTime) -> Bool {
 }
 
 spec fn Planner.is_derived(self, name: Str) -> Bool {
-  @numbers.get(name) is some(value) and @is_source.get(value) == false
+  @numbers.get(name) is some(value) and @kinds.get(value) == :derived
 }
 
 // There's a boundary that keeps every pin and has this derived value in this mode.
@@ -639,25 +735,37 @@ spec fn Planner.can_be(self, name: Str, mode: Mode) -> Bool {
     and any modes: List<Mode> { @graph.allows(modes) and modes.get(@numbers[name]) == mode }
 }
 
-// The graph has one more value, with this name and exactly these inputs.
+// There's one more value, which is the latest, with this name and exactly these inputs.
 spec fn Planner.has_added(self, before: Planner, name: Str, inputs: [Str]) -> Bool {
-  added = @graph.inputs.last() else return false
-  @names.size == before.names.size + 1
-    and @numbers.get(name) == before.names.size
-    and before.graph.inputs.is_prefix_of(@graph.inputs)
-    and added.size == inputs.size
-    and every at, input in inputs { before.numbers.get(input) == added[at] }
+  value = @numbers.get(name) else return false
+  (before.kinds.get(value) else :vacant) == :vacant
+    and @serials[value] == before.next_serial
+    and before.are_numbers_of(@graph.inputs[value], inputs)
+    and @only_differs_in(before, value)
 }
 
-// No value has been removed, or had its name or its kind changed.
-spec fn Planner.has_every_value_of(self, before: Planner) -> Bool {
-  before.names.is_prefix_of(@names) and before.is_source.is_prefix_of(@is_source)
+// It still has this value of `before`, with its name, its kind and its place among the others.
+spec fn Planner.has_value_of(self, before: Planner, value: Int) -> Bool {
+  0 <= value < min(@names.size, before.names.size)
+    and @names[value] == before.names[value]
+    and @kinds[value] == before.kinds[value]
+    and @serials[value] == before.serials[value]
 }
 
-spec fn Planner.keeps_modes_and_pins_of(self, before: Planner) -> Bool {
-  before.names.is_prefix_of(@names)
-    and before.graph.modes.is_prefix_of(@graph.modes)
-    and before.graph.pins.is_prefix_of(@graph.pins)
+// No other value has come or gone, or changed in any way.
+spec fn Planner.only_differs_in(self, before: Planner, value: Int) -> Bool {
+  every other in 0..max(@names.size, before.names.size) {
+    other == value
+      or (@has_value_of(before, other)
+        and @graph.inputs[other] == before.graph.inputs[other]
+        and @graph.modes[other] == before.graph.modes[other]
+        and @graph.pins[other] == before.graph.pins[other]
+        and identical(@usages[other], before.usages[other]))
+  }
+}
+
+spec fn Planner.are_numbers_of(self, values: [Size], names: [Str]) -> Bool {
+  names.size == values.size and every at, name in names { @numbers.get(name) == values[at] }
 }
 
 spec fn Planner.usage(self, name: Str) -> Usage {

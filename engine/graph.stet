@@ -74,6 +74,21 @@ pub fn Graph.add(edit self, take inputs: List<Size>) {
   @ranks.push(@max_rank)
 }
 
+// Starts a value over, as if it had just been added with these inputs. Nothing may depend on it.
+pub fn Graph.reset(edit self, value: Size, take inputs: List<Size>) {
+  require value < @size(), every input in inputs { input < @size() }
+  proved require @dependents[value].is_empty() and not inputs.has(value)
+  claim @inputs == (old @inputs).with_item_at(value, old inputs)
+  claim @modes == (old @modes).with_item_at(value, :on_demand)
+  claim @pins == (old @pins).with_item_at(value, none)
+
+  @pins[value] = none
+  @modes[value] = :on_demand
+  @max_rank += 1
+  @ranks[value] = @max_rank
+  @rewire(value, inputs)
+}
+
 // Ranks these values beyond all the others in this direction, and keeps their own order.
 pub fn Graph.move(edit self, direction: Direction, values: Set<Size>) {
   proved require @is_closed(direction, values)

@@ -134,3 +134,66 @@ test "an edit switches a value that's warming up, and leaves every warm-up as it
   expect planner.plan(now).steps == [eager("top")]
   expect planner.plan(now + 1m).steps == [on_demand("digest"), eager("top")]
 }
+
+test "a value is removed unless it's an input or is pinned, and its reads stop counting" {
+  var (planner, now) = site()
+  _ = planner.pin("page", :eager)
+  before = view(planner, now)
+  expect planner.remove("dan") fails :unknown_name("dan")
+  expect planner.remove("ann") fails :still_an_input("ann", "feed")
+  expect planner.remove("feed") fails :still_an_input("feed", "page")
+  expect planner.remove("page") fails :pinned("page", :eager)
+  expect view(planner, now) == before
+  planner.remove("bob")
+  expect planner.record_write("bob", now) fails :unknown_name("bob")
+  planner.unpin("page")
+  planner.remove("page")
+  expect planner.mode("feed") == :eager and rates(planner, now)[0] == "feed 0.000 0.104"
+  plan = planner.plan(now)
+  expect plan.steps == [on_demand("feed")]
+  expect plan.saving.float_seconds().to_fixed(3) == "0.621"
+  expect planner.apply(eager("page")) fails :unknown_name("page")
+}
+
+test "every call treats a removed name as unknown" {
+  var (planner, now) = site()
+  planner.remove("top")
+
+  // What's left of a removed value has an empty name.
+  name = each("top", "")
+  expect planner.mode(name) is none
+  expect planner.remove(name) fails :unknown_name(name)
+  expect planner.inputs(name) fails :unknown_name(name)
+  expect planner.dependents(name) fails :unknown_name(name)
+  expect planner.record_read(name, now) fails :unknown_name(name)
+  expect planner.record_compute(name, now, 1ms) fails :unknown_name(name)
+  expect planner.record_update(name, now, 1ms) fails :unknown_name(name)
+  expect planner.pin(name, :eager) fails :unknown_name(name)
+  expect planner.unpin(name) fails :unknown_name(name)
+  expect planner.steps_to(name, :eager) fails :unknown_name(name)
+  expect planner.set_inputs(name, []) fails :unknown_name(name)
+  expect planner.set_inputs("feed", [name]) fails :unknown_name(name)
+  expect planner.add_derived("digest", [name], now, 1ms) fails :unknown_name(name)
+}
+
+test "a name that's added again is a wholly new value" {
+  var (planner, now) = site()
+  planner.remove("page")
+  planner.add_derived("page", ["feed"], now, 2ms)
+  expect planner.mode("page") == :on_demand and rates(planner, now).last() == "page 0.000 0.104"
+  planner.record_read("page", now, 120)
+  expect planner.plan(now).steps == []
+  plan = planner.plan(now + 1m)
+  expect plan.steps == [eager("page")] and plan.switching_cost == 2ms
+  expect plan.saving.float_seconds().to_fixed(3) == "2.258"
+}
+
+test "a refused removal names the earliest dependent, even before a pin" {
+  var (planner, now) = site()
+  planner.remove("bob")
+  planner.add_derived("digest", ["ranked"], now, 1ms)
+  _ = planner.set_inputs("page", ["ranked"])
+  _ = planner.pin("ranked", :eager)
+  expect planner.dependents("ranked") == ["page", "top", "digest"]
+  expect planner.remove("ranked") fails :still_an_input("ranked", "page")
+}

@@ -84,4 +84,5 @@ test message {
   :pinned("feed", :eager)              => "feed is pinned to eager"
   :needs_eager_input("feed", "ranked") => "feed can't be eager while its input ranked is on demand"
   :depends_on_itself(["feed", "top"])  => "these would be a loop of inputs: feed, top"
+  :still_an_input("ranked", "feed")    => "ranked is still an input of feed"
 }
