@@ -4,7 +4,7 @@
 pub module
 
 import ./engine/decide { Price, is_cheapest, running_cost, saves_too_much, switching_cost }
-import ./engine/edits
+import ./engine/edits { Edit }
 import ./engine/fading
 import ./engine/graph { Graph, Pinned, Switch, Unsound }
 import ./engine/loops { Loop }
@@ -285,28 +285,26 @@ pub fn Planner.remove(edit self, name: Str) fails Problem {
 // real inputs. An eager value turns all that it will depend on eager. If a pin forbids that, it
 // goes on demand instead, with all that depends on it.
 pub fn Planner.set_inputs(edit self, name: Str, inputs: [Str]) -> List<Step> fails Problem {
-  (value, numbers) = @numbers_for_edit(name, inputs)
-  switches = edits.set_inputs(edit @graph, value, numbers) catch e {
-    match e {
-      Loop(found) => fail :depends_on_itself(@names_of(found.values))
-      Pinned(pin) => fail :pinned(@names[pin.value], :eager)
-    }
-  }
-
-  @steps(switches)
+  change = @prepare_edit(name, inputs)
+  change.make(edit @graph)
+  @steps(change.switches)
 }
 
 // Returns the steps that `set_inputs` would take, or fails as it would, and changes nothing.
 pub fn Planner.steps_to_set_inputs(self, name: Str, inputs: [Str]) -> List<Step> fails Problem {
-  (value, numbers) = @numbers_for_edit(name, inputs)
-  switches = edits.preview(@graph, value, numbers) catch e {
+  @steps(@prepare_edit(name, inputs).switches)
+}
+
+fn Planner.prepare_edit(self, name: Str, inputs: [Str]) -> Edit fails Problem {
+  value = @number(name)
+  numbers = @numbers_of(inputs)
+  if @kinds[value] == :source { fail :not_derived(name) }
+  edits.prepare(@graph, value, numbers) catch e {
     match e {
       Loop(found) => fail :depends_on_itself(@names_of(found.values))
       Pinned(pin) => fail :pinned(@names[pin.value], :eager)
     }
   }
-
-  @steps(switches)
 }
 
 // Returns none if there's no such value. A source is always eager.
@@ -616,14 +614,6 @@ fn Planner.numbers_of(self, names: [Str]) -> List<Size> fails Problem {
   }
 
   numbers
-}
-
-// The value and the inputs that an edit names. An unknown name is refused before a source is.
-fn Planner.numbers_for_edit(self, name: Str, inputs: [Str]) -> (Size, List<Size>) fails Problem {
-  value = @number(name)
-  numbers = @numbers_of(inputs)
-  if @kinds[value] == :source { fail :not_derived(name) }
-  (value, numbers)
 }
 
 fn Planner.derived_number(self, name: Str) -> Size fails Problem {

@@ -1,36 +1,39 @@
 // Gives a value other inputs, after the switches that keep every input of an eager value eager.
 
 import ./graph { Graph, Mode, Pinned, Switch }
-import ./loops { Loop, closes_a_loop, is_loop, move_for }
+import ./loops { Loop, Move, closes_a_loop, is_loop, move_for }
 import ./order { after, is_direct }
 import ./pins { dragged_modes, is_allowed_order, is_forbidden, is_in_the_way }
 
-// Returns the switches that `set_inputs` would make, or fails as it would.
-pub fn preview(graph: Graph, value: Size, inputs: [Size]) -> List<Switch> fails Loop | Pinned {
-  require value < graph.size(), every input in inputs { input < graph.size() }
+// All that it takes to give a value these inputs.
+pub data Edit { value: Size, inputs: List<Size>, switches: List<Switch>, move: Move }
 
-  _ = move_for(graph, value, inputs)
-  switches_for_inputs(graph, value, inputs)
-}
-
-// Returns the switches that it made.
-pub fn set_inputs(edit graph: Graph, value: Size, inputs: [Size]) -> List<Switch>
-    fails Loop | Pinned {
-  require value < graph.size(), every input in inputs { input < graph.size() }
-  claim graph.pins == old graph.pins
+// Works out an edit, without making it.
+pub fn prepare(graph: Graph, value: Size, inputs: [Size]) -> Edit fails Loop | Pinned {
+  proved require value < graph.size(), every input in inputs { input < graph.size() }
+  claim succeeds
+    == (not closes_a_loop(graph, value, inputs) and modes_for(graph, value, inputs) is not none)
   claim if succeeds {
-    graph.inputs == (old graph.inputs).with_item_at(value, inputs)
-      and graph.modes == after(old graph.modes, result)
-  } else {
-    identical(graph, old graph)
+    result.value == value and result.inputs == inputs and result.suits(graph)
+  }
+
+  claim if fails Loop(found) { is_loop(graph, value, inputs, found.values) }
+  claim if fails Pinned(pin) {
+    not closes_a_loop(graph, value, inputs) and is_in_the_way(graph, [value], :on_demand, pin.value)
   }
 
   move = move_for(graph, value, inputs)
-  switches = switches_for_inputs(graph, value, inputs)
-  graph.move(move.direction, move.values)
-  pins.make(edit graph, switches)
-  graph.rewire(value, copy inputs)
-  switches
+  Edit { value, inputs: copy inputs, switches: switches_for_inputs(graph, value, inputs), move }
+}
+
+pub fn Edit.make(self, edit graph: Graph) {
+  proved require @suits(graph)
+  claim graph.inputs == (old graph.inputs).with_item_at(@value, @inputs)
+  claim graph.modes == after(old graph.modes, @switches) and graph.pins == old graph.pins
+
+  graph.move(@move.direction, @move.values)
+  pins.make(edit graph, @switches)
+  graph.rewire(@value, @inputs)
 }
 
 fn switches_for_inputs(graph: Graph, value: Size, inputs: [Size]) -> List<Switch> fails Pinned {
@@ -49,6 +52,16 @@ fn switches_for_inputs(graph: Graph, value: Size, inputs: [Size]) -> List<Switch
   pins.switches_to_all(graph, inputs, :eager) catch _ {
     pins.switches_to_all(graph, [value], :on_demand)
   }
+}
+
+// The switches are safe in this graph, and lead to the modes that the new inputs call for.
+pub spec fn Edit.suits(self, graph: Graph) -> Bool {
+  @value < graph.size()
+    and (every input in @inputs { input < graph.size() })
+    and @move.makes_room(graph, @value, @inputs)
+    and is_allowed_order(graph, @switches)
+    and is_direct(graph.modes, @switches)
+    and modes_for(graph, @value, @inputs) == after(graph.modes, @switches)
 }
 
 // The modes once the value has these inputs, or none if pins forbid both ways.

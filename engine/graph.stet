@@ -76,7 +76,7 @@ pub fn Graph.add(edit self, take inputs: List<Size>) {
 
 // Starts a value over, as if it had just been added with these inputs. Nothing may depend on it.
 pub fn Graph.reset(edit self, value: Size, take inputs: List<Size>) {
-  require value < @size(), every input in inputs { input < @size() }
+  proved require value < @size(), every input in inputs { input < @size() }
   proved require @dependents[value].is_empty() and not inputs.has(value)
   claim @inputs == (old @inputs).with_item_at(value, old inputs)
   claim @modes == (old @modes).with_item_at(value, :on_demand)
