@@ -6,7 +6,7 @@ pub module
 import ./engine/decide { Price, is_cheapest, running_cost, saves_too_much, switching_cost }
 import ./engine/edits { Edit }
 import ./engine/fading
-import ./engine/graph { Graph, Pinned, Switch, Unsound }
+import ./engine/graph { Graph, Pinned, Switch, Unsound, by_key, sorted_by_key }
 import ./engine/loops { Loop }
 import ./engine/order { after, is_direct }
 import ./engine/pins { is_allowed_order, takes_at_least }
@@ -240,6 +240,7 @@ pub fn Planner.add_derived(
 fn Planner.add(edit self, name: Str, take inputs: List<Size>, take usage: Usage) -> Size
     fails Problem {
   proved require usage.writes.is_new(usage.added)
+  proved require every input in inputs { input < @kinds.size and @kinds[input] != :vacant }
 
   if @numbers.has(name) { fail :name_in_use(name) }
   value = @vacancies.pop() else @graph.size()
@@ -328,13 +329,9 @@ pub fn Planner.inputs(self, name: Str) -> List<Text> fails Problem {
 // Returns the values that have this one as an input, each once, in the order that they were added.
 pub fn Planner.dependents(self, name: Str) -> List<Text> fails Problem {
   claim succeeds == @numbers.has(name)
-  claim if succeeds {
-    (every each in result { @numbers.has(each) }) and every each, other in @numbers {
-      result.has(each) == @graph.inputs[other].has(@numbers[name])
-    }
-  }
+  claim if succeeds { @are_names_of(result, @dependents_as_added(@numbers[name])) }
 
-  @names_of(Set.of(@graph.dependents[@number(name)]).keys().sorted_by(value => @serials[value]))
+  @names_of(sorted_by_key(Set.of(@graph.dependents[@number(name)]).keys(), @serials))
 }
 
 // Reports reads from outside the graph. Leave out those that one value makes of its inputs.
@@ -563,10 +560,11 @@ pub fn Planner.unpin(edit self, name: Str) fails Problem {
 fn Planner.derived_values(self) -> List<Size> {
   claim result == @derived_as_added()
 
-  var values =
-    List<Size>.filled_by(@kinds.size, value => value).filter(value => @kinds[value] == :derived)
-  values.sort_by_int(value => @serials[value])
-  values
+  every_value = List<Size>.filled_by(@kinds.size, value => value)
+  derived = every_value.filter(value => @kinds[value] == :derived)
+  prove every_value == range_list(0, @kinds.size)
+  prove derived == range_list(0, @kinds.size).filter(value => @kinds.get(value) == :derived)
+  sorted_by_key(derived, @serials)
 }
 
 // Says which values are too new for their rates to be trusted.
@@ -693,10 +691,18 @@ spec fn Planner.shows(self, estimate: Estimate, value: Int, now: MonotonicTime) 
     and estimate.switching_cost.micros() == price.switching
 }
 
+spec fn Planner.dependents_as_added(self, value: Size) -> [Int] {
+  require value < @graph.size()
+  claim result.all_distinct(other => other)
+  claim every other in 0..@graph.size() { result.has(other) == @graph.inputs[other].has(value) }
+
+  by_key(Set.of(@graph.dependents[value]).keys(), @serials)
+}
+
 spec fn Planner.derived_as_added(self) -> [Int] {
-  range_list(0, @kinds.size)
-    .filter(value => @kinds.get(value) == :derived)
-    .sorted_by(value => @serials.get(value) else 0)
+  claim every value: Int { result.has(value) == (@kinds.get(value) == :derived) }
+
+  by_key(range_list(0, @kinds.size).filter(value => @kinds.get(value) == :derived), @serials)
 }
 
 // For each value, whether its warm-up ends after `now`. In microseconds, the sum can't be cut

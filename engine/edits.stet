@@ -49,6 +49,17 @@ fn switches_for_inputs(graph: Graph, value: Size, inputs: [Size]) -> List<Switch
   }
 
   if graph.modes[value] == :on_demand { return [] }
+
+  // All that an eager input depends on is eager already.
+  prove every other in 0..graph.size() {
+    if (every input in inputs { graph.modes[input] == :eager })
+        and pins.follows(graph, inputs, :eager, other) {
+      graph.modes[other] == :eager
+    }
+  } by {
+    pins.followers_share_the_mode(graph, graph.modes, inputs, :eager, other)
+  }
+
   pins.switches_to_all(graph, inputs, :eager) catch _ {
     pins.switches_to_all(graph, [value], :on_demand)
   }

@@ -2,6 +2,8 @@
 // rank, which is above those of its inputs. So there are no cycles, and the ranks are a dependency
 // order.
 
+part lemmas/graph
+
 pub table Mode | other: Mode {
   eager        | :on_demand
   on_demand    | :eager
@@ -53,9 +55,18 @@ pub inline fn Graph.neighbors(self, direction: Direction, value: Size) -> [Size]
 pub fn Graph.in_order(self) -> List<Size> {
   claim result == @by_rank()
 
-  var values = List<Size>.filled_by(@size(), value => value)
-  values.sort_by_int(value => @ranks[value])
-  values
+  sorted_by_key(List<Size>.filled_by(@size(), value => value), @ranks)
+}
+
+// Puts values in the order of their keys.
+pub fn sorted_by_key(values: [Size], keys: [Int]) -> List<Size> {
+  proved require every value in values { value < keys.size }
+  claim result == by_key(values, keys)
+
+  var sorted = copy values
+  sorted.sort_by_int(value => keys[value])
+  proof any_stable_sort_will_do(sorted, values, keys)
+  sorted
 }
 
 // Adds a value, whose number is the graph's size before the call. It starts on demand.
@@ -93,13 +104,44 @@ pub fn Graph.reset(edit self, value: Size, take inputs: List<Size>) {
 pub fn Graph.move(edit self, direction: Direction, values: Set<Size>) {
   proved require @is_closed(direction, values)
   claim @inputs == old @inputs and @modes == old @modes and @pins == old @pins
+  claim every other in 0..@size() { values.has(other) or @ranks[other] == (old @ranks)[other] }
   claim every value in values {
     every other in 0..@size() { values.has(other) or @is_beyond(direction, value, other) }
   }
 
-  ascending = values.keys().sorted_by(value => @ranks[value])
+  ascending = sorted_by_key(values.keys(), @ranks)
+  prove every value: Size { ascending.has(value) == values.has(value) }
+  prove every later in 0..ascending.size {
+    every earlier in 0..later { @ranks[ascending[earlier]] <= @ranks[ascending[later]] }
+  }
+
   first = if direction == :to_dependents { @max_rank + 1 } else { @min_rank - ascending.size }
-  for at, value in ascending { @ranks[value] = first + at }
+  for at, value in ascending {
+    invariant @ranks.size == old @ranks.size
+      and every done in 0..at { @ranks[ascending[done]] == first + done }
+    invariant every other in 0..@ranks.size {
+      ascending[..at].has(other) or @ranks[other] == (old @ranks)[other]
+    }
+
+    @ranks[value] = first + at
+  }
+
+  prove every value in ascending {
+    first <= @ranks[value] < first + ascending.size and every input in @inputs[value] {
+      not ascending.has(input) or @ranks[input] < @ranks[value]
+    }
+  }
+
+  prove every value in 0..@inputs.size {
+    every input in @inputs[value] {
+      if direction == :to_inputs {
+        values.has(input) or not values.has(value)
+      } else {
+        values.has(value) or not values.has(input)
+      }
+    }
+  }
+
   @min_rank = min(@min_rank, first)
   @max_rank = max(@max_rank, first + ascending.size)
 }
@@ -116,10 +158,29 @@ pub fn Graph.rewire(edit self, value: Size, take inputs: List<Size>) {
   before = Set.of(@inputs[value])
   after = Set.of(inputs)
   for input in before {
+    invariant @dependents.size == @inputs.size and every each in 0..@dependents.size {
+      every other: Size {
+        @dependents[each].has(other)
+          == ((old @dependents)[each].has(other)
+            and (other != value or after.has(each) or _rest.has(each)))
+      }
+    }
+
     if not after.has(input) { unlist(edit @dependents[input], value) }
   }
 
   for input in after {
+    invariant @dependents.size == @inputs.size and every each in 0..@dependents.size {
+      every other: Size {
+        @dependents[each].has(other)
+          == if other == value {
+            after.has(each) and (before.has(each) or not _rest.has(each))
+          } else {
+            (old @dependents)[each].has(other)
+          }
+      }
+    }
+
     if not before.has(input) { @dependents[input].push(value) }
   }
 
@@ -200,8 +261,19 @@ pub spec fn is_ordered(inputs: [List<Size>], ranks: [Int]) -> Bool {
   }
 }
 
+pub spec fn by_key(values: [Size], keys: [Int]) -> [Size] {
+  values.sorted_by(value => keys.get(value) else 0)
+}
+
 pub spec fn Graph.by_rank(self) -> [Int] {
-  range_list(0, @size()).sorted_by(value => @ranks.get(value) else 0)
+  claim is_permutation(result, range_list(0, @size()))
+  claim result.size == @size() and result.all_distinct(value => value)
+  claim every value: Int { result.has(value) == (0 <= value < @size()) }
+  claim every later in 0..result.size {
+    every earlier in 0..later { @ranks[result[earlier]] <= @ranks[result[later]] }
+  }
+
+  by_key(range_list(0, @size()), @ranks)
 }
 
 pub spec fn Graph.is_beyond(self, direction: Direction, value: Size, other: Size) -> Bool {

@@ -1,6 +1,6 @@
 // Finds which ranks have to move before a value can have new inputs, or else the loop they'd close.
 
-import ./graph { Direction, Graph, reaches }
+import ./graph { Direction, Graph, closed_set_has_the_chain, reaches, reaches_its_neighbors }
 
 // Each value is an input of the one before it, and the first is an input of the last.
 pub data Loop { values: List<Size> }
@@ -46,11 +46,39 @@ fn reached(graph: Graph, direction: Direction, origins: [Size], limit: Int) -> S
 
   var found = Set.of(origins), done: Size = 0, edges = 0
   while done < found.size {
-    next = graph.neighbors(direction, found.key_at(done))
+    invariant done <= found.size and every origin in origins { found.has(origin) }
+    invariant every other in found {
+      other < graph.size() and any origin in origins { reaches(graph, direction, origin, other) }
+    }
+
+    invariant every at in 0..done {
+      every other in graph.neighbors(direction, found.key_at(at)) { found.has(other) }
+    }
+
+    value = found.key_at(done)
+    next = graph.neighbors(direction, value)
+    prove every origin in origins {
+      if reaches(graph, direction, origin, value) {
+        every other in next { reaches(graph, direction, origin, other) }
+      }
+    } by {
+      reaches_its_neighbors(graph, direction, origin, value)
+    }
+
     edges += next.size
     if edges > limit { return none }
     found.extend(next)
     done += 1
+  }
+
+  prove graph.is_closed(direction, found)
+  prove every origin in origins {
+    every other: Size {
+      if reaches(graph, direction, origin, other) { found.has(other) }
+    }
+  } by {
+    closed_set_has_the_chain(graph, direction, found, origin, other)
+    closed_set_has_the_chain(graph, direction, found, other, origin)
   }
 
   found
@@ -58,12 +86,25 @@ fn reached(graph: Graph, direction: Direction, origins: [Size], limit: Int) -> S
 
 // Follows inputs from `input` back to the value. `needing` has the value and all that depend on it.
 fn trace_loop(graph: Graph, value: Size, input: Size, needing: Set<Size>) -> List<Size> {
-  proved require needing.has(input)
+  proved require value < graph.size() and needing.has(input)
   proved require every other: Size { needing.has(other) == graph.depends_on(other, value) }
   claim is_loop(graph, value, [input], result)
 
   var values: List<Size> = [value], next = input
   while next != value {
+    invariant values.first() == value and needing.has(next) and values.all_distinct(each => each)
+    invariant every each in values {
+      each < graph.size() and (each == value or graph.is_beyond(:to_dependents, each, next))
+    }
+
+    invariant every at, each in values {
+      if at == 0 {
+        (values.get(1) else next) == input
+      } else {
+        graph.inputs[each].has(values.get(at + 1) else next)
+      }
+    }
+
     values.push(next)
     next = graph.inputs[next].first_where(each => needing.has(each))
       else panic("it depends on the value by one of its inputs")

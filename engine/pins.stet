@@ -1,7 +1,12 @@
 // Pins a value to a mode that it may not be in yet. That can drag others along: an eager value
 // needs its inputs to be eager, and an on-demand one needs its dependents to be on demand.
 
-import ./graph { Direction, Graph, Mode, Pinned, Switch, is_sound, reaches }
+part lemmas/pins
+
+import ./graph {
+  Direction, Graph, Mode, Pinned, Switch, eager_all_the_way, is_sound, reaches,
+  reaches_its_neighbors,
+}
 import ./order { after, flipped, is_direct, is_safe_order, switches_for }
 
 // Returns the switches that put a value in a mode, or fails with a pinned value that's in the way.
@@ -16,6 +21,12 @@ pub fn switches_to(graph: Graph, value: Size, mode: Mode) -> List<Switch> fails 
   }
 
   claim if succeeds { takes_at_least(graph, value, mode, result.size) }
+
+  prove every other in 0..graph.size() {
+    if follows(graph, [value], mode, other) { must_follow(graph, value, mode, other) }
+  } by {
+    follower_has_no_choice(graph, value, mode, other)
+  }
 
   switches = switches_to_all(graph, [value], mode)
   proof dragged_values_must_switch(graph, value, mode, switches)
@@ -38,6 +49,12 @@ pub fn switches_to_all(graph: Graph, values: [Size], mode: Mode) -> List<Switch>
   }
 
   switching = dragged(graph, values, mode)
+  prove every other in 0..graph.size() {
+    if follows(graph, values, mode, other) { flipped(graph.modes, switching)[other] == mode }
+  } by {
+    followers_share_the_mode(graph, flipped(graph.modes, switching), values, mode, other)
+  }
+
   for other in switching {
     if graph.pins[other] is not none { fail Pinned { value: other } }
   }
@@ -112,6 +129,7 @@ fn dragged(graph: Graph, values: [Size], mode: Mode) -> List<Size> {
     }
 
     next = graph.neighbors(pull(mode), found[done])
+    proof neighbors_follow(graph, values, mode, found[done])
     spec found_before = found
     for place, other in next {
       invariant found_before.is_prefix_of(found)
@@ -166,8 +184,12 @@ pub spec fn is_forbidden(graph: Graph, values: [Size], mode: Mode) -> Bool {
 
 // Whether `other` isn't in this mode, but has to be whenever `value` is.
 spec fn is_dragged(graph: Graph, value: Size, mode: Mode, other: Size) -> Bool {
-  other < graph.size() and graph.modes[other] != mode and every modes: List<Mode> {
-    not is_sound(graph.inputs, modes) or modes[value] != mode or modes[other] == mode
+  other < graph.size() and graph.modes[other] != mode and must_follow(graph, value, mode, other)
+}
+
+spec fn must_follow(graph: Graph, value: Size, mode: Mode, other: Size) -> Bool {
+  every modes: List<Mode> {
+    not is_sound(graph.inputs, modes) or modes.get(value) != mode or modes.get(other) == mode
   }
 }
 

@@ -140,7 +140,13 @@ pub proof fn each_counts_once(
 
   spec parts =
     with_a_rate(graph, rates).map(origin => count_reaching(graph, direction, counts, origin, value))
-  origins_have_every_count(graph, direction, rates, counts, value, rates.size)
+  origins_have_every_count(graph, direction, rates, counts, value, graph.by_rank())
+  permutation_sum(
+    graph.by_rank(),
+    range_list(0, counts.size),
+    origin => count_reaching(graph, direction, counts, origin, value),
+  )
+  reaching_is_at_most_all(graph, direction, counts, value, counts.size)
   prove parts.sum() == range_list(0, counts.size)
     .sum(origin => count_reaching(graph, direction, counts, origin, value))
   prove parts.sum() <= counts.sum()

@@ -99,21 +99,33 @@ proof fn origins_have_every_count(
   rates: [F64],
   counts: [Size],
   value: Int,
-  end: Int,
+  origins: [Int],
 ) {
-  require are_floats_of(rates, counts), 0 <= end <= rates.size
-
-  spec whole =
-    range_list(0, end).sum(origin => count_reaching(graph, direction, counts, origin, value))
-  claim 0 <= whole <= counts[..end].sum()
-  claim range_list(0, end)
-      .filter(origin => rates[origin] > 0.0)
+  require are_floats_of(rates, counts)
+  claim origins
+      .filter(origin => (rates.get(origin) else 0.0) > 0.0)
       .map(origin => count_reaching(graph, direction, counts, origin, value))
       .sum()
-    == whole
+    == origins.sum(origin => count_reaching(graph, direction, counts, origin, value))
+
+  if origins.last() is some(last) {
+    origins_have_every_count(graph, direction, rates, counts, value, origins[..origins.size - 1])
+    prove (rates.get(last) else 0.0) > 0.0 or (counts.get(last) else 0) == 0
+  }
+}
+
+proof fn reaching_is_at_most_all(
+  graph: Graph,
+  direction: Direction,
+  counts: [Size],
+  value: Int,
+  end: Int,
+) {
+  require 0 <= end <= counts.size
+  claim range_list(0, end).sum(origin => count_reaching(graph, direction, counts, origin, value))
+    <= counts[..end].sum()
 
   if end > 0 {
-    origins_have_every_count(graph, direction, rates, counts, value, end - 1)
-    prove rates[end - 1] > 0.0 or counts[end - 1] == 0
+    reaching_is_at_most_all(graph, direction, counts, value, end - 1)
   }
 }

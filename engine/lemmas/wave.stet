@@ -10,35 +10,35 @@ proof fn first_in_turn_is_delivered(
   value: Size,
 ) {
   require value < graph.size(), before.bits.size == graph.size(), after.bits.size == graph.size()
-  require before.bits[value] != 0
+  require before.held(value) != 0
   require every other in 0..graph.size() {
-    before.bits[other] == 0 or not graph.is_beyond(direction, value, other)
+    before.held(other) == 0 or not graph.is_beyond(direction, value, other)
   }
 
   require every other in 0..graph.size() {
-    after.bits[other]
+    after.held(other)
       == if other == value {
         0
       } else if graph.neighbors(direction, value).has(other) {
-        before.bits[other] | before.bits[value]
+        before.held(other) | before.held(value)
       } else {
-        before.bits[other]
+        before.held(other)
       }
   }
 
-  claim after.has_delivered(before, graph, direction, value, before.bits[value])
+  claim after.has_delivered(before, graph, direction, value, before.held(value))
 
   prove every other in 0..graph.size() {
     every bit in 0..64 {
-      has_bit(after.bits[other], bit)
+      has_bit(after.held(other), bit)
         == (other != value
-          and (has_bit(before.bits[other], bit)
-            or (has_bit(before.bits[value], bit) and graph.neighbors(direction, value).has(other))))
+          and (has_bit(before.held(other), bit)
+            or (has_bit(before.held(value), bit) and graph.neighbors(direction, value).has(other))))
     }
   }
 
   prove every other in 0..graph.size() {
-    before.bits[other] == 0 or other == value or not reaches(graph, direction, other, value)
+    before.held(other) == 0 or other == value or not reaches(graph, direction, other, value)
   }
 
   prove every other in 0..graph.size() {
