@@ -4,12 +4,12 @@
 pub module
 
 import ./engine/decide { Price, is_cheapest, running_cost, saves_too_much, switching_cost }
-import ./engine/edits { Edit }
+import ./engine/edits { Edit, could_keep_pins, modes_for }
 import ./engine/fading
 import ./engine/graph { Graph, Pinned, Switch, Unsound, by_key, sorted_by_key }
-import ./engine/loops { Loop }
+import ./engine/loops { Loop, closes_a_loop, is_loop }
 import ./engine/order { after, is_direct }
-import ./engine/pins { is_allowed_order, takes_at_least }
+import ./engine/pins { is_allowed_order, is_in_the_way, takes_at_least }
 import ./engine/pricing { Traffic, Usage }
 
 // An `:eager` value is updated whenever an input changes, and an `:on_demand` one when it's read.
@@ -266,6 +266,12 @@ fn Planner.add(edit self, name: Str, take inputs: List<Size>, take usage: Usage)
 // Forgets a value and all that was reported about it, and switches nothing. It's refused if the
 // value is an input of another, or if you've pinned it.
 pub fn Planner.remove(edit self, name: Str) fails Problem {
+  claim succeeds == (old self).can_remove(name)
+  claim if fails problem { (old self).explains_staying(problem, name) }
+  claim if succeeds {
+    not @numbers.has(name) and @only_differs_in(old self, (old @numbers)[name])
+  }
+
   value = @number(name)
   if @graph.dependents[value].min_by(dependent => @serials[dependent]) is some(earliest) {
     fail :still_an_input(name, @names[earliest])
@@ -286,6 +292,19 @@ pub fn Planner.remove(edit self, name: Str) fails Problem {
 // real inputs. An eager value turns all that it will depend on eager. If a pin forbids that, it
 // goes on demand instead, with all that depends on it.
 pub fn Planner.set_inputs(edit self, name: Str, inputs: [Str]) -> List<Step> fails Problem {
+  claim succeeds == (old self).can_set_inputs(name, inputs)
+  claim @graph.pins == old @graph.pins
+  claim if succeeds {
+    @graph.inputs == (old @graph.inputs).with_item_at(@numbers[name], (old self).numbered(inputs))
+      and @graph.modes == after(old @graph.modes, (old self).switches(result))
+  }
+
+  // It does just what `steps_to_set_inputs` showed beforehand, so that one's claims apply.
+  claim if succeeds { result == (old self).steps_to_set_inputs(name, inputs) }
+  claim if fails problem {
+    (old self).steps_to_set_inputs(name, inputs) fails shown and shown == problem
+  }
+
   change = @prepare_edit(name, inputs)
   change.make(edit @graph)
   @steps(change.switches)
@@ -293,12 +312,28 @@ pub fn Planner.set_inputs(edit self, name: Str, inputs: [Str]) -> List<Step> fai
 
 // Returns the steps that `set_inputs` would take, or fails as it would, and changes nothing.
 pub fn Planner.steps_to_set_inputs(self, name: Str, inputs: [Str]) -> List<Step> fails Problem {
+  claim succeeds == @can_set_inputs(name, inputs)
+  claim if fails problem { @explains_refusal(problem, name, inputs) }
+  claim if succeeds {
+    @can_take(result)
+      and is_direct(@graph.modes, @switches(result))
+      and modes_for(@graph, @numbers[name], @numbered(inputs))
+        == after(@graph.modes, @switches(result))
+  }
+
   @steps(@prepare_edit(name, inputs).switches)
 }
 
 fn Planner.prepare_edit(self, name: Str, inputs: [Str]) -> Edit fails Problem {
+  claim succeeds == @can_set_inputs(name, inputs)
+  claim if fails problem { @explains_refusal(problem, name, inputs) }
+  claim if succeeds {
+    result.value == @numbers[name] and result.inputs == @numbered(inputs) and result.suits(@graph)
+  }
+
   value = @number(name)
   numbers = @numbers_of(inputs)
+  prove numbers == @numbered(inputs)
   if @kinds[value] == :source { fail :not_derived(name) }
   edits.prepare(@graph, value, numbers) catch e {
     match e {
@@ -729,6 +764,70 @@ spec fn Planner.is_derived(self, name: Str) -> Bool {
 spec fn Planner.can_be(self, name: Str, mode: Mode) -> Bool {
   @is_derived(name)
     and any modes: List<Mode> { @graph.allows(modes) and modes.get(@numbers[name]) == mode }
+}
+
+spec fn Planner.numbered(self, names: [Str]) -> [Size] {
+  names.map(name => @numbers.get(name) else 0)
+}
+
+spec fn Planner.knows(self, name: Str, inputs: [Str]) -> Bool {
+  @numbers.has(name) and every input in inputs { @numbers.has(input) }
+}
+
+spec fn Planner.can_set_inputs(self, name: Str, inputs: [Str]) -> Bool {
+  @knows(name, inputs)
+    and @is_derived(name)
+    and not closes_a_loop(@graph, @numbers[name], @numbered(inputs))
+    and modes_for(@graph, @numbers[name], @numbered(inputs)) is not none
+}
+
+// The problem is true of this edit, and none that comes before it is.
+spec fn Planner.explains_refusal(self, problem: Problem, name: Str, inputs: [Str]) -> Bool {
+  if not @knows(name, inputs) {
+    return problem is :unknown_name(unknown)
+      and not @numbers.has(unknown)
+      and (unknown == name or any input in inputs { input == unknown })
+  }
+
+  if not @is_derived(name) { return problem is :not_derived(source) and source == name }
+  value = @numbers[name]
+  numbers = @numbered(inputs)
+  if closes_a_loop(@graph, value, numbers) {
+    return problem is :depends_on_itself(names) and any values: List<Size> {
+      @are_names_of(names, values) and is_loop(@graph, value, numbers, values)
+    }
+  }
+
+  // Pins only stop an edit if no modes at all would do.
+  problem is :pinned(pinned, :eager)
+    and @numbers.has(pinned)
+    and is_in_the_way(@graph, [value], :on_demand, @numbers[pinned])
+    and not could_keep_pins(@graph, value, numbers)
+}
+
+spec fn Planner.is_an_input(self, value: Size) -> Bool {
+  any inputs in @graph.inputs { inputs.has(value) }
+}
+
+spec fn Planner.can_remove(self, name: Str) -> Bool {
+  value = @numbers.get(name) else return false
+  not @is_an_input(value) and (not @is_derived(name) or @graph.pins[value] is none)
+}
+
+// The problem is the first reason why this value can't be removed.
+spec fn Planner.explains_staying(self, problem: Problem, name: Str) -> Bool {
+  value = @numbers.get(name) else return problem is :unknown_name(unknown) and unknown == name
+  if not @is_an_input(value) {
+    return problem is :pinned(pinned, mode) and pinned == name and @graph.pins[value] == mode
+  }
+
+  problem is :still_an_input(input, dependent)
+    and input == name
+    and @numbers.get(dependent) is some(earliest)
+    and @graph.inputs[earliest].has(value)
+    and every other, inputs in @graph.inputs {
+      not inputs.has(value) or @serials[earliest] <= @serials[other]
+    }
 }
 
 // There's one more value, which is the latest, with this name and exactly these inputs.

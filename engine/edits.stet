@@ -1,6 +1,8 @@
 // Gives a value other inputs, after the switches that keep every input of an eager value eager.
 
-import ./graph { Graph, Mode, Pinned, Switch }
+part lemmas/edits
+
+import ./graph { Graph, Mode, Pinned, Switch, is_sound, keeps_pins }
 import ./loops { Loop, Move, closes_a_loop, is_loop, move_for }
 import ./order { after, is_direct }
 import ./pins { dragged_modes, is_allowed_order, is_forbidden, is_in_the_way }
@@ -22,7 +24,10 @@ pub fn prepare(graph: Graph, value: Size, inputs: [Size]) -> Edit fails Loop | P
     not closes_a_loop(graph, value, inputs) and is_in_the_way(graph, [value], :on_demand, pin.value)
   }
 
+  claim if fails Pinned(_) { not could_keep_pins(graph, value, inputs) }
+
   move = move_for(graph, value, inputs)
+  proof no_third_way(graph, value, inputs)
   Edit { value, inputs: copy inputs, switches: switches_for_inputs(graph, value, inputs), move }
 }
 
@@ -86,5 +91,12 @@ pub spec fn modes_for(graph: Graph, value: Size, inputs: [Size]) -> [Mode]? {
     dragged_modes(graph, [value], :on_demand)
   } else {
     none
+  }
+}
+
+// Once the value has these inputs, some boundary would keep every pin.
+pub spec fn could_keep_pins(graph: Graph, value: Size, inputs: [Size]) -> Bool {
+  value < graph.size() and any modes: List<Mode> {
+    is_sound(graph.inputs.with_item_at(value, inputs), modes) and keeps_pins(graph.pins, modes)
   }
 }
