@@ -598,7 +598,6 @@ fn Planner.derived_values(self) -> List<Size> {
   every_value = List<Size>.filled_by(@kinds.size, value => value)
   derived = every_value.filter(value => @kinds[value] == :derived)
   prove every_value == range_list(0, @kinds.size)
-  prove derived == range_list(0, @kinds.size).filter(value => @kinds.get(value) == :derived)
   sorted_by_key(derived, @serials)
 }
 

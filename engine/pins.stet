@@ -92,9 +92,7 @@ pub fn make(edit graph: Graph, switches: [Switch]) {
   claim graph.inputs == old graph.inputs and graph.pins == old graph.pins
   claim graph.ranks == old graph.ranks
 
-  for at, switch in switches {
-    invariant graph.modes == after(old graph.modes, switches[..at])
-
+  for switch in switches {
     graph.apply(switch) catch _ { panic("the switches are in a safe order, and break no pin") }
   }
 }

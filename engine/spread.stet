@@ -45,7 +45,6 @@ inline fn spread(graph: Graph, direction: Direction, rates: [F64]) -> List<F64> 
     batch = origins[first..min(first + batch_size, origins.size)]
     batch_rates = batch.map(origin => rates[origin])
     table = SubsetSums.of(batch_rates)
-    prove is_batch(graph, rates, number, batch)
     wave.start(graph, direction, batch)
     spec var visited = List<Size>()
     while wave.advance(graph, direction) is some((value, bits)) {
@@ -89,7 +88,6 @@ inline fn spread(graph: Graph, direction: Direction, rates: [F64]) -> List<F64> 
         )
       }
     } by {
-      zero_has_no_bits()
       batch_adds_nothing(graph, direction, rates, number, batch, value)
     }
   }

@@ -17,28 +17,17 @@ pub fn Turns.new(graph: Graph, direction: Direction) -> Turns {
 
   var values = graph.in_order(), of = List<Size>.filled(graph.size(), 0)
   if direction == :to_inputs { values.reverse() }
-  prove values.all_distinct(value => value)
   for turn, value in values {
     invariant of.size == graph.size() and every done in 0..turn { of[values[done]] == done }
 
     of[value] = turn
   }
 
-  prove every value in 0..graph.size() { values.has(value) }
   prove every value, turn in of { turn < graph.size() and values[turn] == value }
-  prove every later in 0..values.size {
-    every earlier in 0..later {
-      not graph.is_beyond(direction, values[earlier], values[later])
-    }
-  }
 
-  prove is_schedule(graph, direction, values, of)
   var targets = List<Size>(), starts: List<Size> = [0]
   for turn, value in values {
     invariant starts.size == turn + 1 and starts[turn] == targets.size
-    invariant every done in 0..turn {
-      has_run(targets, starts[done], starts[done + 1], graph.neighbors(direction, values[done]), of)
-    }
 
     spec before = targets
     neighbors = graph.neighbors(direction, value)

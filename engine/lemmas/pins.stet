@@ -25,6 +25,8 @@ pub proof fn followers_share_the_mode(
 
   if values.first_where(value => reaches(graph, pull(mode), value, other)) is some(value) {
     eager_all_the_way(graph, modes, value, other)
+
+    // For on demand, the chain runs the other way.
     eager_all_the_way(graph, modes, other, value)
   }
 }

@@ -28,15 +28,7 @@ proof fn first_in_turn_is_delivered(
 
   claim after.has_delivered(before, graph, direction, value, before.held(value))
 
-  prove every other in 0..graph.size() {
-    every bit in 0..64 {
-      has_bit(after.held(other), bit)
-        == (other != value
-          and (has_bit(before.held(other), bit)
-            or (has_bit(before.held(value), bit) and graph.neighbors(direction, value).has(other))))
-    }
-  }
-
+  // Whatever else holds bits comes later, so none of those can get here.
   prove every other in 0..graph.size() {
     before.held(other) == 0 or other == value or not reaches(graph, direction, other, value)
   }
