@@ -46,6 +46,46 @@ through three hours of changing traffic.
 | `pin(name, mode)`, `unpin(name)` | Fix a mode, or free it. `pin` returns steps that it has already recorded, for you to carry out. |
 | `steps_to(name, mode)` | Returns the steps that `pin` would take, so that you can apply them one at a time first. |
 | `estimates(now)` | Returns each derived value's rates and prices, which explain a plan. |
+| `set_inputs(name, inputs)` | Gives a derived value a whole new list of inputs. Returns steps that it has already recorded, for you to carry out. |
+| `steps_to_set_inputs(name, inputs)` | Returns the same steps or refusal, and changes nothing. |
+| `remove(name)` | Forgets a source or a derived value. |
+| `inputs(name)`, `dependents(name)` | Return a value's inputs as first listed, or the values that have it as an input, as added. Neither has repeats. |
+
+## Editing the graph
+Carrying on from above, the feed follows Ann, and later she closes her account.
+
+```stet
+  planner.add_source("ann", now)
+  planner.add_derived("ann's best", ["ann"], now, compute_time: 5ms)
+  for step in planner.set_inputs("feed", planner.inputs("feed") + ["ann's best"]) {
+    Console.print("make {step.name} {step.to.name}")  // Switch the real value here.
+  }
+  // Now change the real feed's inputs.
+
+  // A value can only be removed once nothing has it as an input.
+  for follower in planner.dependents("ann's best") {
+    // An edit that only drops inputs never has steps.
+    _ = planner.set_inputs(follower, planner.inputs(follower).filter(input => input != "ann's best"))
+  }
+  planner.remove("ann's best")
+  planner.remove("ann")
+```
+That prints `make ann's best eager`, since the feed is eager. If a real switch might fail, get the steps
+from `steps_to_set_inputs`, `apply` them one at a time, and then make the edit.
+
+**An edit** is an order, as a pin is, so prices and warm-ups play no part. The value keeps its
+measurements, costs, pin, warm-up and place in the estimates, and all rates, past reports included,
+then travel by the new inputs alone. If it's eager, everything on demand that it will depend on turns
+eager. If a pin forbids that, it goes on demand instead, with everything eager that depends on it.
+Nothing else switches. It's refused for the first of these that applies:
+1. `unknown_name`, for the value or an input.
+2. `not_derived`, for a source.
+3. `depends_on_itself`, with a loop that starts at this value. Each is an input of the one before.
+4. `pinned`, if pins forbid both ways.
+
+**A removal** switches nothing. It's refused with `unknown_name`, else with `still_an_input` and the
+earliest value that has it as an input, else with `pinned`. Afterward the name is unknown, and adding
+it again makes a wholly new value.
 
 ## Prices
 A value *changes* with each write to a source that it depends on, and is *needed* by each read of it
@@ -99,18 +139,43 @@ The search for the cut usually adds little, but no simple search is quick on eve
 on a long, narrow one whose savings and losses nearly cancel. Of 1,000 such graphs of 100,000 values,
 three took 4 to 8 s, and that time grows almost with the square of the size.
 
+An edit or a removal only looks at values that it's connected to. In a graph of 100,000 values, 10,000
+follows and 10,000 removals took 30 ms together (test/large_edits.stet). Beyond its own inputs and steps:
+- Dropping an input, which a removal does too, takes time for each of that input's dependents. That was
+  about 40 µs when it had 100,000.
+- Taking a later value as an input may search all that the input depends on, or all that depends on the
+  edited value, whichever is less. Finding a loop searches the second.
+
+A removed value's room goes to the next one that's added. So memory and planning time follow the most
+values and inputs held at once, and don't fall when the graph shrinks.
+
 ## What's proved
 The proofs are about calls that return. They don't rule out a panic, such as a failed check's (below).
 
 **Modes and pins**
-- Every input of an eager value is eager too: always, and after each step that `plan`, `pin` or
-  `steps_to` returns.
+- Every input of an eager value is eager too: always, and after each step that any call returns.
 - A pinned value keeps its mode until it's unpinned, and no returned step switches one.
 - `pin` and `steps_to` refuse a derived value exactly when no boundary could keep all the pins.
   `apply` refuses a step for one exactly when it would break one of the two rules above.
 - `pin` takes the fewest steps that any safe way could, and just those that `steps_to` shows
   beforehand. If it's refused, `steps_to` is too, with the same problem.
-- A call that fails changes nothing. No call changes the settings, or an existing value's inputs.
+- A call that fails changes nothing, and no call changes the settings.
+
+**Edits and removals**
+- No value ever depends on itself, or on one that's gone.
+- Only `set_inputs` changes an existing value's inputs, and only `remove` removes one.
+- An edit gives that one value the inputs that were listed. It keeps every pin and measurement, and
+  switches just the values that the rule above names, each once. It does what `steps_to_set_inputs`
+  shows beforehand, or fails with the same problem.
+- An edit or a removal is refused exactly for the reasons above, and gives the first that applies. A
+  loop that it lists is one, and so is a pin or an earliest dependent that it names. Pins only stop an
+  edit if no boundary of the edited graph could keep them all.
+- A removal makes the name unknown, and leaves every other value's inputs, mode, pin and measurements
+  as they were. A value that's added is new and comes last, even if its name was used before.
+- `inputs` and `dependents` list the current graph, in the orders above and without repeats.
+- The rules for prices below are about the current inputs, whatever edits led to them. That a planner
+  built afresh gives the same prices, apart from rounding, is only tested, against a real one. How long
+  an edit takes is only tested too, and memory is measured by hand.
 
 **Reports**
 - A value starts with the costs that it was given and no measurements, and only reports change those.
@@ -150,7 +215,7 @@ A mean time and a usual time are also checked to be numbers, of at most 2e12 sec
 
 **Only tested:** that the search ends, that those checks always pass, that a rate is never NaN or
 infinite (which `plan` would call `too_costly`), that the order of reports doesn't change a rate, that
-a value goes back after a stall, and which problem and names a refusal gives. So is the idea behind
-the formulas, that they predict what a system would spend. The tests compare plans with a toy system
-that replays the traffic under every possible boundary, and times with a plain model that keeps every
-sample.
+a value goes back after a stall, and which problem and names the other calls' refusals give. So is the
+idea behind the formulas, that they predict what a system would spend. The tests compare plans with a
+toy system that replays the traffic under every possible boundary, times with a plain model that keeps
+every sample, and edits with a plain list of values.

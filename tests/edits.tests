@@ -197,3 +197,28 @@ test "a refused removal names the earliest dependent, even before a pin" {
   expect planner.dependents("ranked") == ["page", "top", "digest"]
   expect planner.remove("ranked") fails :still_an_input("ranked", "page")
 }
+
+test "the README's follow and removal" {
+  now = Clock.monotonic()
+  var planner = Planner.new()
+  planner.add_source("posts", now)
+  planner.add_derived("ranked", ["posts"], now, compute_time: 10ms)
+  planner.add_derived("feed", ["ranked"], now, compute_time: 2ms)
+  for step in planner.steps_to("feed", :eager) { planner.apply(step) }
+
+  planner.add_source("ann", now)
+  planner.add_derived("ann's best", ["ann"], now, compute_time: 5ms)
+  expect planner.set_inputs("feed", planner.inputs("feed") + ["ann's best"])
+    == [eager("ann's best")]
+
+  for follower in planner.dependents("ann's best") {
+    expect planner.set_inputs(
+      follower,
+      planner.inputs(follower).filter(input => input != "ann's best"),
+    ) == []
+  }
+
+  planner.remove("ann's best")
+  planner.remove("ann")
+  expect planner.inputs("feed") == ["ranked"] and planner.mode("ann") is none
+}
