@@ -59,14 +59,13 @@ pub fn Graph.in_order(self) -> List<Size> {
 }
 
 // Puts values in the order of their keys.
-pub fn sorted_by_key(values: [Size], keys: [Int]) -> List<Size> {
+pub fn sorted_by_key(take values: List<Size>, keys: [Int]) -> List<Size> {
   proved require every value in values { value < keys.size }
-  claim result == by_key(values, keys)
+  claim result == by_key(old values, keys)
 
-  var sorted = copy values
-  sorted.sort_by_int(value => keys[value])
-  proof any_stable_sort_will_do(sorted, values, keys)
-  sorted
+  values.sort_by_int(value => keys[value])
+  proof any_stable_sort_will_do(values, old values, keys)
+  values
 }
 
 // Adds a value, whose number is the graph's size before the call. It starts on demand.
