@@ -269,7 +269,8 @@ pub fn Planner.remove(edit self, name: Str) fails Problem {
   claim succeeds == (old self).can_remove(name)
   claim if fails problem { (old self).explains_staying(problem, name) }
   claim if succeeds {
-    not @numbers.has(name) and @only_differs_in(old self, (old @numbers)[name])
+    removed = (old @numbers)[name]
+    not @numbers.has(name) and @kinds[removed] == :vacant and @only_differs_in(old self, removed)
   }
 
   value = @number(name)
