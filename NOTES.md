@@ -1,14 +1,23 @@
 # Notes
 
 ## Open questions about the spec
-None. The owner settled the earlier ones as the package behaves, and they're among the rules below.
+**What should a limit give when the plan's first steps don't pay for themselves?** An input may turn
+eager at a loss so that a later step can gain more. The ticket on limits asks for the first steps up
+to the limit, but it doesn't lift rule 4, which is in SPEC.md too. So rule 4 wins: the plan is the
+longest run of first steps that's within the limit and pays, and it's empty if there's none.
+
+The catch is that a limit which is too small then gives an empty plan each time, however much the full
+plan would save. The other choices are to let a plan that's cut short lose (lifting rule 4), or to
+pick steps that aren't the first (which helps only if some that pay fit in the limit).
 
 ## Rules that must always hold
 1. Every input of an eager value is eager too, after each step of a change or an edit.
 2. A value that I pinned keeps its mode until I unpin it. An edit keeps every pin.
 3. Pins that can't all be kept are refused, no others are, and a refusal changes nothing.
-4. A plan never asks me to make a change unless its predicted saving exceeds its switching cost.
-5. No other boundary that keeps these rules is cheaper than the one I'm given, switching included.
+4. A plan never asks me to make a change unless its predicted saving exceeds its switching cost,
+   even if my limit cuts it short.
+5. No other boundary that keeps these rules is cheaper than the one I'm given, switching included,
+   unless my limit cuts the plan short.
 6. A read or a write counts once for each value that it reaches, however many paths lead there.
 7. Once several samples have faded, how long the slowest took has no effect on a price.
 8. A report takes constant time, and a value's memory doesn't grow with the number of reports.
@@ -19,10 +28,14 @@ None. The owner settled the earlier ones as the package behaves, and they're amo
     nothing changes.
 12. On average, an edit or a removal isn't slowed by parts of the graph that it isn't connected to.
     Memory and planning time follow the most values and inputs held at once.
+13. A plan never has more steps than the limit that I gave. They're the first steps of the full plan,
+    and all of them if they fit. It fails just when the full plan would, with the same problem.
+14. A plan's saving and switching cost are exactly those of its own steps.
 
 ## Other rules that a user would notice
-- "A change" is a whole plan. Its saving has to exceed its switching cost, but one step's needn't,
-  since an input may have to turn eager at a loss so that a value which needs it can.
+- "A change" is a whole plan, as it's returned. Its saving has to exceed its switching cost, but one
+  step's needn't, since an input may have to turn eager at a loss so that a value which needs it can.
+  So a plan that's cut short may end with a step that loses, if its steps pay together.
 - A pin and an edit are orders, and not proposals. They switch what they must, whatever that costs,
   even a value that's warming up.
 - A sample has "faded" (rule 7) once what's left of it is too small to show in a price.
