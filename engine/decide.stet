@@ -14,6 +14,8 @@ pub const max_micros = 1 << 60
 
 pub type Micros = Int where 0 <= it <= max_micros
 
+pub type Limit = Int where it >= 0
+
 // What a value would cost in each mode, and what it would cost to leave the one that it's in.
 pub data Price { eager: Micros, on_demand: Micros, switching: Micros }
 
@@ -83,6 +85,26 @@ pub fn decide(graph: Graph, is_held: [Bool], prices: [Price]) -> Decision fails 
     saving: Int(saving),
     switching_cost: Int(switching),
   }
+}
+
+// Returns as many of a decision's first switches as are within the limit and pay for themselves
+// together. That may be fewer than the limit, since a switch can lose so that a later one can gain.
+pub fn limited(full: Decision, prices: [Price], limit: Limit) -> Decision {
+  if full.switches.size <= limit { return full }
+  var saving: i128 = 0, switching: i128 = 0
+  var kept = Decision { switches: [], saving: 0, switching_cost: 0 }
+  for at, switch in full.switches[..limit] {
+    price = prices[switch.value]
+    saving += price.of(switch.to.other) - price.of(switch.to)
+    switching += price.switching
+    if saving > switching {
+      kept.switches.extend(full.switches[kept.switches.size..at + 1])
+      kept.saving = Int(saving)
+      kept.switching_cost = Int(switching)
+    }
+  }
+
+  kept
 }
 
 fn cheapest_modes(graph: Graph, is_held: [Bool], prices: [Price]) -> List<Mode> {

@@ -140,3 +140,69 @@ test "with prices of any size, it only fails if the cheapest boundary saves too 
     }
   }
 }
+
+// Each value is an input of the next, and they all start on demand.
+fn chain(size: Size) -> Graph {
+  var graph = Graph.new()
+  graph.add([])
+  for value in 1..size { graph.add([value - 1]) }
+  graph
+}
+
+// The number of switches, the saving and the switching cost, for a chain whose switches each cost 1
+// and save -2, 4, 6, -1, -9 and 20.
+fn limited_chain(limit: Limit) -> (Size, Int, Int) fails TooCostly {
+  prices =
+    [-2, 4, 6, -1, -9, 20].map(saving => Price { eager: 10, on_demand: 10 + saving, switching: 1 })
+
+  decision = limited(decide(chain(6), List.filled(6, false), prices), prices, limit)
+  (decision.switches.size, decision.saving, decision.switching_cost)
+}
+
+test limited_chain {
+  0               => (0, 0, 0)
+  1               => (0, 0, 0)  // It would lose.
+  2               => (0, 0, 0)  // They would only break even.
+  3               => (3, 8, 3)
+  4               => (4, 7, 4)  // The last one loses, but together they pay.
+  5               => (4, 7, 4)
+  6               => (6, 18, 6)
+  Int.max_value() => (6, 18, 6)
+}
+
+test "the first switches may lose more than an Int holds, on the way to a saving" {
+  loss = Price { eager: max_micros, on_demand: 0, switching: 0 }
+  win = Price { eager: 0, on_demand: max_micros, switching: 0 }
+  small_win = Price { ..win, on_demand: 1 }
+  prices = List.filled(10, loss) + List.filled(10, win) + [small_win, small_win]
+  full = decide(chain(22), List.filled(22, false), prices)
+  expect limited(full, prices, each(10, 20)).switches == []
+  expect limited(full, prices, 21)
+    == Decision { switches: copy full.switches[..21], saving: 1, switching_cost: 0 }
+}
+
+test "a limit agrees with dropping the last switch until the rest fit and pay" (seed: Int) {
+  var rng = random.new(seed)
+  graph = samples.any_graph(edit rng, 12)
+  prices = List.filled_by(12, _ => Price {
+    eager: rng.below(9),
+    on_demand: rng.below(9),
+    switching: rng.below(3),
+  })
+
+  full = decide(graph, List.filled(12, false), prices)
+  for limit in 0..=full.switches.size + 1 {
+    var switches = copy full.switches.first_items(limit)
+    loop {
+      (running, switching, _) = costs(prices, graph.modes, samples.follow(graph, switches))
+      saving = costs(prices, graph.modes, graph.modes).0 - running
+      if switches.is_empty() or saving > switching {
+        expect limited(full, prices, limit)
+          == Decision { switches, saving, switching_cost: switching }
+        break
+      }
+
+      _ = switches.pop()
+    }
+  }
+}
