@@ -26,6 +26,9 @@ pub type Weight = pricing.Weight
 // A Duration that isn't negative.
 pub type Cost = pricing.Cost
 
+// A whole number that isn't negative.
+pub type Limit = decide.Limit
+
 // Puts one value in a mode.
 pub data Step { name: Text, to: Mode }
 
@@ -472,13 +475,18 @@ pub fn Planner.estimates(self, now: MonotonicTime) -> List<Estimate> fails Probl
 
 // Proposes the change that saves the most, after what it costs to make. Nothing is switched until
 // you `apply` its steps. One step may lose, if it lets another gain more.
-pub fn Planner.plan(self, now: MonotonicTime) -> Plan fails Problem {
+//
+// If it has more steps than `limit`, you get as many of its first steps as are within the limit and
+// pay for themselves together, which may be none. The saving and the cost are those of just these.
+pub fn Planner.plan(self, now: MonotonicTime, limit: Limit? = none) -> Plan fails Problem {
   claim if succeeds { @can_take(result.steps) }
   claim if succeeds {
     result.steps.is_empty() or result.saving > result.switching_cost
   }
 
-  claim if succeeds { @is_best(result, now) }
+  claim if succeeds and limit is some(most) { result.steps.size <= most }
+  claim if succeeds { @adds_up(result, now) }
+  claim if succeeds and limit is none { @is_best(result, now) }
   claim if succeeds { is_direct(@graph.modes, @switches(result.steps)) }
 
   // No value is switched before it has been watched for the whole warm-up.
@@ -496,10 +504,12 @@ pub fn Planner.plan(self, now: MonotonicTime) -> Plan fails Problem {
     fails
   }
 
-  decision = decide.decide(@graph, @warming_up(now), @prices(now)) catch decide.TooCostly(_) {
+  prices = @prices(now)
+  full = decide.decide(@graph, @warming_up(now), prices) catch decide.TooCostly(_) {
     fail :too_costly
   }
 
+  decision = if limit is some(most) { decide.limited(full, prices, most) } else { full }
   Plan {
     steps: @steps(decision.switches),
     saving: decision.saving * 1us,
@@ -746,13 +756,17 @@ spec fn Planner.too_new(self, now: MonotonicTime) -> [Bool] {
   @usages.map(usage => (usage.added - now).micros() + @settings.warm_up.micros() > 0)
 }
 
-// The plan leads to the cheapest boundary at the predicted prices, and says what it saves and
-// costs.
+// The plan leads to the cheapest boundary at the predicted prices.
 spec fn Planner.is_best(self, plan: Plan, now: MonotonicTime) -> Bool {
+  modes = after(@graph.modes, @switches(plan.steps))
+  is_cheapest(@graph, @too_new(now), @predicted_prices(now), modes)
+}
+
+// The plan says what its own steps save and cost, at the predicted prices.
+spec fn Planner.adds_up(self, plan: Plan, now: MonotonicTime) -> Bool {
   prices = @predicted_prices(now)
   modes = after(@graph.modes, @switches(plan.steps))
-  is_cheapest(@graph, @too_new(now), prices, modes)
-    and plan.saving.micros() == running_cost(prices, @graph.modes) - running_cost(prices, modes)
+  plan.saving.micros() == running_cost(prices, @graph.modes) - running_cost(prices, modes)
     and plan.switching_cost.micros() == switching_cost(prices, @graph.modes, modes)
 }
 
