@@ -1,6 +1,6 @@
 // Plans for graphs of 100,000 values in several shapes, with traffic on all of them.
 
-import eagerness { Planner }
+import eagerness { Plan, Planner }
 import random
 
 const size = 100_000
@@ -46,7 +46,46 @@ fn busy_planner(shape: Shape, start: MonotonicTime, now: MonotonicTime) -> Plann
   planner
 }
 
+// A limit that leaves out only the last step has the most to add up.
+fn check_limit(planner: Planner, now: MonotonicTime, full: Plan) {
+  limit = full.steps.size - 1
+  asked = Clock.monotonic()
+  plan = planner.plan(now, limit)
+  Console.print("  with a limit of {limit}, {plan.steps.size} in {Clock.monotonic() - asked}")
+  if plan.steps.size > limit or plan.steps != full.steps[..plan.steps.size] {
+    panic("these aren't the first steps, within the limit")
+  }
+
+  if plan.saving <= plan.switching_cost { panic("the first steps of this plan pay") }
+}
+
+fn plan_first_hundred_feeds() {
+  start = Clock.monotonic()
+  now = start + 1m
+  var planner = Planner.new()
+  for feed in 0..size / 2 {
+    planner.add_source("posts {feed}", start)
+    planner.add_derived("feed {feed}", ["posts {feed}"], start, 10ms, switch_overhead: 1s)
+    planner.record_write("posts {feed}", now, 30)
+    planner.record_read("feed {feed}", now, 600)
+  }
+
+  built = Clock.monotonic()
+  full = planner.plan(now)
+  planned = Clock.monotonic()
+  plan = planner.plan(now, limit: 100)
+  Console.print("equal feeds: all in {planned - built}, 100 in {Clock.monotonic() - planned}")
+  if full.steps.size != 50_000 or plan.steps != full.steps[..100] {
+    panic("these aren't the first 100 of 50,000 steps")
+  }
+
+  if (plan.saving + 500us).ms() != 5_899_829 or plan.switching_cost != 101s {
+    panic("100 feeds don't save {plan.saving} for {plan.switching_cost}")
+  }
+}
+
 fn main() {
+  plan_first_hundred_feeds()
   for shape in Shape.all {
     start = Clock.monotonic()
     now = start + 10m
@@ -57,6 +96,7 @@ fn main() {
       "{shape.name}: built in {built - start}, {plan.steps.size} steps in {Clock.monotonic() - built}"
     )
     if plan.saving <= plan.switching_cost { panic("this traffic calls for a change") }
+    check_limit(planner, now, plan)
     for step in plan.steps { planner.apply(step) }
     if not planner.plan(now).steps.is_empty() { panic("the plan left a saving behind") }
   }

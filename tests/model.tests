@@ -1,7 +1,7 @@
 // Compares the planner with a toy system that really does the work. Its traffic is replayed under
 // every boundary, so this checks the rates, the prices and the cut together.
 
-import eagerness { Mode, Planner, Problem, Settings, Step }
+import eagerness { Mode, Plan, Planner, Problem, Settings, Step }
 import random
 
 const sources = 2
@@ -106,6 +106,31 @@ fn take_step(edit modes: List<Mode>, step: Step) {
   modes[step.name.to_int() else panic("the names are numbers")] = step.to
 }
 
+// Under each limit, the plan is the longest start of the full one that pays in the toy system.
+fn expect_limited_plans(
+  planner: Planner,
+  now: MonotonicTime,
+  values: [Value],
+  before: [Mode],
+  events: [Event],
+) fails Problem {
+  full = planner.plan(now)
+  var modes = copy before, expected = Plan { steps: [], saving: 0s, switching_cost: 0s }
+  for limit, step in full.steps {
+    expect planner.plan(now, limit) == expected
+    take_step(edit modes, step)
+    saving = work(values, before, events) - work(values, modes, events)
+    switching_cost = switching(values, before, modes)
+    if saving > switching_cost {
+      expected = Plan { steps: copy full.steps[..limit + 1], saving, switching_cost }
+    }
+  }
+
+  for spare in 0..2 {
+    expect planner.plan(now, limit: full.steps.size + spare) == full
+  }
+}
+
 test "each plan saves what it says, and no boundary would have done better" (seed: Int) {
   var rng = random.new(seed)
   start = Clock.monotonic()
@@ -146,6 +171,7 @@ test "each plan saves what it says, and no boundary would have done better" (see
 
     allowed = boundaries(values)
     before = copy modes
+    expect_limited_plans(planner, now, values, before, events)
     estimates = planner.estimates(now)
     plan = planner.plan(now)
     for step in plan.steps {
