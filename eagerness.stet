@@ -3,7 +3,9 @@
 
 pub module
 
-import ./engine/decide { Price, is_cheapest, running_cost, saves_too_much, switching_cost }
+import ./engine/decide {
+  Price, is_cheapest, is_longest_paying_start, saved_by, saves_too_much, spent_on,
+}
 import ./engine/edits { Edit, could_keep_pins, modes_for }
 import ./engine/fading
 import ./engine/graph { Graph, Pinned, Switch, Unsound, by_key, sorted_by_key }
@@ -489,6 +491,16 @@ pub fn Planner.plan(self, now: MonotonicTime, limit: Limit? = none) -> Plan fail
   claim if succeeds and limit is none { @is_best(result, now) }
   claim if succeeds { is_direct(@graph.modes, @switches(result.steps)) }
 
+  // These are the full plan's first steps, and no more are left off than have to be, for the rest
+  // to fit and to pay.
+  claim if succeeds {
+    predicted = @predicted_prices(now)
+    unlimited = decide.decide(@graph, @too_new(now), predicted).switches
+    most = limit else unlimited.size
+    is_longest_paying_start(predicted, @graph.modes, unlimited, most, @switches(result.steps))
+      and (unlimited.size > most or @switches(result.steps) == unlimited)
+  }
+
   // No value is switched before it has been watched for the whole warm-up.
   claim if succeeds {
     every step in result.steps {
@@ -504,12 +516,17 @@ pub fn Planner.plan(self, now: MonotonicTime, limit: Limit? = none) -> Plan fail
     fails
   }
 
+  // The limit plays no part in that.
+  claim if @has_every_price(now) {
+    succeeds == decide.decide(@graph, @too_new(now), @predicted_prices(now)) succeeds
+  }
+
   prices = @prices(now)
   full = decide.decide(@graph, @warming_up(now), prices) catch decide.TooCostly(_) {
     fail :too_costly
   }
 
-  decision = if limit is some(most) { decide.limited(full, prices, most) } else { full }
+  decision = decide.limited(full, @graph.modes, prices, limit else full.switches.size)
   Plan {
     steps: @steps(decision.switches),
     saving: decision.saving * 1us,
@@ -765,9 +782,8 @@ spec fn Planner.is_best(self, plan: Plan, now: MonotonicTime) -> Bool {
 // The plan says what its own steps save and cost, at the predicted prices.
 spec fn Planner.adds_up(self, plan: Plan, now: MonotonicTime) -> Bool {
   prices = @predicted_prices(now)
-  modes = after(@graph.modes, @switches(plan.steps))
-  plan.saving.micros() == running_cost(prices, @graph.modes) - running_cost(prices, modes)
-    and plan.switching_cost.micros() == switching_cost(prices, @graph.modes, modes)
+  plan.saving.micros() == saved_by(prices, @graph.modes, @switches(plan.steps))
+    and plan.switching_cost.micros() == spent_on(prices, @graph.modes, @switches(plan.steps))
 }
 
 spec fn Planner.is_derived(self, name: Str) -> Bool {

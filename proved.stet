@@ -1,5 +1,6 @@
 // Rules that compare two runs of the real code. Nothing here is part of the package's interface.
 
+import ./eagerness { Limit, Planner }
 import ./engine/fading { MeanTime, Period }
 import ./engine/graph { Mode }
 import ./engine/pricing { Settings, Traffic, Usage, predicted_price }
@@ -73,4 +74,11 @@ pub proof fn faded_stall_changes_no_price(
     settings,
     now,
   )
+}
+
+// A plan with a limit has the full plan's first steps, and is the full plan if that fits.
+pub proof fn limit_only_cuts_short(planner: Planner, now: MonotonicTime, limit: Limit) {
+  claim if planner.plan(now) returns full and planner.plan(now, limit) returns limited {
+    limited.steps.is_prefix_of(full.steps) and (full.steps.size > limit or limited == full)
+  }
 }

@@ -52,6 +52,10 @@ pub fn decide(graph: Graph, is_held: [Bool], prices: [Price]) -> Decision fails 
         == switching_cost(prices, graph.modes, after(graph.modes, result.switches))
   }
 
+  claim if succeeds { no_start_saves_more(prices, graph.modes, result.switches) } by {
+    stopping_early_saves_no_more(graph, is_held, prices, result.switches)
+  }
+
   target = cheapest_modes(graph, is_held, prices)
   var values = List<Size>(), saving: i128 = 0, switching: i128 = 0
   for value, price in prices {
@@ -89,16 +93,35 @@ pub fn decide(graph: Graph, is_held: [Bool], prices: [Price]) -> Decision fails 
 
 // Returns as many of a decision's first switches as are within the limit and pay for themselves
 // together. That may be fewer than the limit, since a switch can lose so that a later one can gain.
-pub fn limited(full: Decision, prices: [Price], limit: Limit) -> Decision {
+pub fn limited(full: Decision, modes: [Mode], prices: [Price], limit: Limit) -> Decision {
+  proved require prices.size == modes.size and is_direct(modes, full.switches)
+  proved require full.adds_up(prices, modes)
+  proved require full.switches.is_empty() or full.saving > full.switching_cost
+  proved require no_start_saves_more(prices, modes, full.switches)
+  claim never panics
+  claim result.adds_up(prices, modes)
+  claim result.switches.is_empty() or result.saving > result.switching_cost
+  claim is_longest_paying_start(prices, modes, full.switches, limit, result.switches)
+  claim if full.switches.size <= limit { result == full }
+
   if full.switches.size <= limit { return full }
   var saving: i128 = 0, switching: i128 = 0
   var kept = Decision { switches: [], saving: 0, switching_cost: 0 }
+  proof staying_is_free(prices, modes)
   for at, switch in full.switches[..limit] {
+    invariant saving == saved_by(prices, modes, full.switches[..at])
+    invariant switching == spent_on(prices, modes, full.switches[..at])
+    invariant saving >= -at * max_micros and 0 <= switching <= at * max_micros
+    invariant kept.adds_up(prices, modes)
+    invariant is_longest_paying_start(prices, modes, full.switches, at, kept.switches)
+
+    proof next_switch_adds_its_own(prices, modes, full.switches, at)
     price = prices[switch.value]
-    saving += price.of(switch.to.other) - price.of(switch.to)
+    saving += price.of(modes[switch.value]) - price.of(switch.to)
     switching += price.switching
     if saving > switching {
       kept.switches.extend(full.switches[kept.switches.size..at + 1])
+      prove kept.switches == full.switches[..at + 1]
       kept.saving = Int(saving)
       kept.switching_cost = Int(switching)
     }
@@ -181,6 +204,48 @@ pub spec fn is_no_worse(prices: [Price], from: [Mode], modes: [Mode], rival: [Mo
   ours = running_cost(prices, modes) + switching_cost(prices, from, modes)
   theirs = running_cost(prices, rival) + switching_cost(prices, from, rival)
   ours < theirs or (ours == theirs and switch_count(from, modes) <= switch_count(from, rival))
+}
+
+// It says what its own switches save and cost.
+spec fn Decision.adds_up(self, prices: [Price], modes: [Mode]) -> Bool {
+  @saving == saved_by(prices, modes, @switches)
+    and @switching_cost == spent_on(prices, modes, @switches)
+}
+
+// `start` is the first switches of `full`. It's within the limit, it pays unless it's empty, and no
+// longer start that's within the limit would pay.
+pub spec fn is_longest_paying_start(
+  prices: [Price],
+  modes: [Mode],
+  full: [Switch],
+  limit: Int,
+  start: [Switch],
+) -> Bool {
+  start.is_prefix_of(full)
+    and start.size <= limit
+    and (start.is_empty() or pays(prices, modes, start))
+    and every count in start.size + 1..=min(limit, full.size) {
+      not pays(prices, modes, full[..count])
+    }
+}
+
+// So if a Duration holds what all the switches save, it holds what any first few do that pay.
+pub spec fn no_start_saves_more(prices: [Price], modes: [Mode], switches: [Switch]) -> Bool {
+  every count in 0..=switches.size {
+    saved_by(prices, modes, switches[..count]) <= saved_by(prices, modes, switches)
+  }
+}
+
+spec fn pays(prices: [Price], modes: [Mode], switches: [Switch]) -> Bool {
+  saved_by(prices, modes, switches) > spent_on(prices, modes, switches)
+}
+
+pub spec fn saved_by(prices: [Price], modes: [Mode], switches: [Switch]) -> Int {
+  running_cost(prices, modes) - running_cost(prices, after(modes, switches))
+}
+
+pub spec fn spent_on(prices: [Price], modes: [Mode], switches: [Switch]) -> Int {
+  switching_cost(prices, modes, after(modes, switches))
 }
 
 pub spec fn running_cost(prices: [Price], modes: [Mode]) -> Int {

@@ -155,7 +155,8 @@ fn limited_chain(limit: Limit) -> (Size, Int, Int) fails TooCostly {
   prices =
     [-2, 4, 6, -1, -9, 20].map(saving => Price { eager: 10, on_demand: 10 + saving, switching: 1 })
 
-  decision = limited(decide(chain(6), List.filled(6, false), prices), prices, limit)
+  graph = chain(6)
+  decision = limited(decide(graph, List.filled(6, false), prices), graph.modes, prices, limit)
   (decision.switches.size, decision.saving, decision.switching_cost)
 }
 
@@ -175,9 +176,10 @@ test "the first switches may lose more than an Int holds, on the way to a saving
   win = Price { eager: 0, on_demand: max_micros, switching: 0 }
   small_win = Price { ..win, on_demand: 1 }
   prices = List.filled(10, loss) + List.filled(10, win) + [small_win, small_win]
-  full = decide(chain(22), List.filled(22, false), prices)
-  expect limited(full, prices, each(10, 20)).switches == []
-  expect limited(full, prices, 21)
+  graph = chain(22)
+  full = decide(graph, List.filled(22, false), prices)
+  expect limited(full, graph.modes, prices, each(10, 20)).switches == []
+  expect limited(full, graph.modes, prices, 21)
     == Decision { switches: copy full.switches[..21], saving: 1, switching_cost: 0 }
 }
 
@@ -197,7 +199,7 @@ test "a limit agrees with dropping the last switch until the rest fit and pay" (
       (running, switching, _) = costs(prices, graph.modes, samples.follow(graph, switches))
       saving = costs(prices, graph.modes, graph.modes).0 - running
       if switches.is_empty() or saving > switching {
-        expect limited(full, prices, limit)
+        expect limited(full, graph.modes, prices, limit)
           == Decision { switches, saving, switching_cost: switching }
         break
       }

@@ -228,7 +228,7 @@ proof fn dragged_values_must_switch(graph: Graph, value: Size, mode: Mode, switc
   }
 }
 
-proof fn only_switches_change_modes(modes: [Mode], switches: [Switch], value: Size) {
+pub proof fn only_switches_change_modes(modes: [Mode], switches: [Switch], value: Size) {
   require value < modes.size
   claim after(modes, switches)[value] == modes[value] or switches.map(each => each.value).has(value)
 }
