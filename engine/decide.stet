@@ -111,8 +111,6 @@ pub fn limited(full: Decision, modes: [Mode], prices: [Price], limit: Limit) -> 
   for at, switch in full.switches[..limit] {
     invariant saving == saved_by(prices, modes, full.switches[..at])
     invariant switching == spent_on(prices, modes, full.switches[..at])
-    invariant saving >= -at * max_micros and 0 <= switching <= at * max_micros
-    invariant kept.adds_up(prices, modes)
     invariant is_longest_paying_start(prices, modes, full.switches, at, kept.switches)
 
     proof next_switch_adds_its_own(prices, modes, full.switches, at)

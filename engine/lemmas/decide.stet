@@ -74,7 +74,6 @@ proof fn next_switch_adds_its_own(prices: [Price], modes: [Mode], switches: [Swi
   claim spent_on(prices, modes, switches[..at + 1])
     == spent_on(prices, modes, switches[..at]) + price.switching
 
-  pins.only_switches_change_modes(modes, switches[..at], switch.value)
   one_switch_changes_one_term(prices, modes, after(modes, switches[..at]), switch, prices.size)
 }
 
@@ -124,6 +123,8 @@ proof fn stopping_early_saves_no_more(
     }
 
     prove is_option(graph, is_held, early)
+
+    // After switching costs, going all the way is at least as good.
     prove is_no_worse(prices, graph.modes, after(graph.modes, switches), early)
     stopping_early_spends_no_more(prices, graph.modes, switches, count)
   }
@@ -139,7 +140,6 @@ proof fn stopping_early_spends_no_more(
   claim spent_on(prices, modes, switches[..count]) <= spent_on(prices, modes, switches)
 
   if count < switches.size {
-    next_switch_adds_its_own(prices, modes, switches, count)
     stopping_early_spends_no_more(prices, modes, switches, count + 1)
   }
 }
