@@ -41,7 +41,7 @@ through three hours of changing traffic.
 | `record_write(name, when, count)` | Reports writes to a source. |
 | `record_compute(name, when, took)` | Reports one computation, without the time that its inputs took. |
 | `record_update(name, when, took)` | Reports one eager update, if those take a different time from computing. |
-| `plan(now)` | Returns the steps, their predicted saving and their switching cost. |
+| `plan(now, limit)` | Returns the steps, their predicted saving and their switching cost. The limit on steps is optional. |
 | `apply(step)`, `mode(name)` | Record a step, and look up a mode. |
 | `pin(name, mode)`, `unpin(name)` | Fix a mode, or free it. `pin` returns steps that it has already recorded, for you to carry out. |
 | `steps_to(name, mode)` | Returns the steps that `pin` would take, so that you can apply them one at a time first. |
@@ -51,8 +51,30 @@ through three hours of changing traffic.
 | `remove(name)` | Forgets a source or a derived value. |
 | `inputs(name)`, `dependents(name)` | Return a value's inputs as first listed, or the values that have it as an input, as added. Neither has repeats. |
 
+## Taking a few steps at a time
+Give `plan` a limit, which is for that one request. In place of the loop above:
+
+```stet
+  plan = planner.plan(now, limit: 1)
+  for step in plan.steps {
+    planner.apply(step)
+    Console.print("make {step.name} {step.to.name}")  // Switch the real value here.
+  }
+  Console.print("saves {plan.saving.ms()} ms for {plan.switching_cost.ms()} ms")
+```
+That prints `make ranked eager` and then `saves 70797 ms for 1012 ms`. If the full plan fits, you get
+it. Otherwise you get its first steps, with the saving and the cost of just those. Ask again later for
+more, and that plan is worked out afresh. A limit of 0 gives an empty plan. A plan with a limit fails
+just when the full plan would, and takes about as long. Pins and edits have no limit.
+
+**A plan that's cut short still has to pay for itself.** An input may turn eager at a loss so that a
+later step can gain more. If the steps up to the limit don't save more than they cost, the last are
+left off until the rest do, or none is left. So **a limit that's too small can give an empty plan each
+time**, while the full plan would save a lot. If a plan is empty, asking with no limit shows whether
+that's why.
+
 ## Editing the graph
-Carrying on from above, the feed follows Ann, and later she closes her account.
+Carrying on from the first example, the feed follows Ann, and later she closes her account.
 
 ```stet
   planner.add_source("ann", now)
@@ -202,14 +224,18 @@ The proofs are about calls that return. They don't rule out a panic, such as a f
 - A plan never switches a value that has been watched for less than `warm_up`.
 - Each step switches a different value, to the mode that it isn't in.
 - `plan` fails only if a Duration can't hold some value's price, or the saving of the best plan. The
-  problem is then `too_costly`.
+  problem is then `too_costly`. A limit makes no difference to whether it fails.
+- A plan never has more steps than its limit. They're the first steps of the full plan, and if that
+  fits, it's the full plan. Otherwise it has as many as fit and pay for themselves together. That it
+  takes about as long is only measured, by test/large_graphs.stet.
 
 **Checked on every call.** The search for the cut isn't proved. Each plan checks the cut against its
 flow, and would panic if that failed. It's proved that a plan which passes the check:
 - leads to the cheapest boundary at the prices above, switching included, of those that keep the pins
-  and leave alone just the values that are warming up, and takes the fewest steps if there's a tie
-- states its saving and switching cost exactly, at those prices
-- is empty, unless its saving exceeds its switching cost.
+  and leave alone just the values that are warming up, and takes the fewest steps if there's a tie,
+  unless a limit cuts it short
+- states the saving and switching cost of its own steps exactly, at those prices, with or without a limit
+- is empty, unless its saving exceeds its switching cost, with or without a limit.
 
 A mean time and a usual time are also checked to be numbers, of at most 2e12 seconds.
 
