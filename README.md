@@ -173,12 +173,14 @@ values and inputs held at once, and don't fall when the graph shrinks.
 
 ## What's proved
 The proofs are about calls that return. They don't rule out a panic, such as a failed check's (below).
+**Nor do they cover how long a call takes, or a planner's total memory.** The figures under "Size" are
+only measured, and REVIEWS.md has a graph of 100,000 values whose plan takes two minutes.
 
 **Modes and pins**
 - Every input of an eager value is eager too: always, and after each step that any call returns.
 - A pinned value keeps its mode until it's unpinned, and no returned step switches one.
 - `pin` and `steps_to` refuse a derived value exactly when no boundary could keep all the pins.
-  `apply` refuses a step for one exactly when it would break one of the two rules above.
+  `apply` refuses a derived value's step exactly when it would break one of the two rules above.
 - `pin` takes the fewest steps that any safe way could, and just those that `steps_to` shows
   beforehand. If it's refused, `steps_to` is too, with the same problem.
 - A call that fails changes nothing, and no call changes the settings.
@@ -189,22 +191,20 @@ The proofs are about calls that return. They don't rule out a panic, such as a f
 - An edit gives that one value the inputs that were listed. It keeps every pin and measurement, and
   switches just the values that the rule above names, each once. It does what `steps_to_set_inputs`
   shows beforehand, or fails with the same problem.
-- An edit or a removal is refused exactly for the reasons above, and gives the first that applies. A
-  loop that it lists is one, and so is a pin or an earliest dependent that it names. Pins only stop an
-  edit if no boundary of the edited graph could keep them all.
+- An edit or a removal is refused exactly for the reasons above, and gives the first that applies. The
+  loop, pin or dependent that it names really is in the way. Pins only stop an edit if no boundary of
+  the edited graph could keep them all.
 - A removal makes the name unknown, and leaves every other value's inputs, mode, pin and measurements
   as they were. A value that's added is new and comes last, even if its name was used before.
 - `inputs` and `dependents` list the current graph, in the orders above and without repeats.
 - The rules for prices below are about the current inputs, whatever edits led to them. That a planner
-  built afresh gives the same prices, apart from rounding, is only tested, against a real one. How long
-  an edit takes is only tested too, and memory is measured by hand.
+  built afresh gives the same prices, apart from rounding, is only tested.
 
 **Reports**
 - A value starts with the costs that it was given and no measurements, and only reports change those.
 - A report is accepted exactly when it names a value of the right kind. It's added to that one
   measurement of that value, faded by its age, and changes nothing else.
 - A usual time keeps the latest 16 samples that it's given and no more, in whatever order they come.
-  Counting into a rate never allocates. That a report takes constant time is only measured by hand.
 
 **Prices**
 - A read or a write counts once for each value that it reaches, however many paths lead there, and
@@ -216,9 +216,9 @@ The proofs are about calls that return. They don't rule out a panic, such as a f
   gives its true rate.
 - `estimates` gives each derived value once, in order, with its mode, its rates and the very prices
   that `plan` uses. It fails only if one of those isn't a number that a Duration can hold.
-- Among two or more samples, how long the slowest took has no effect on the usual time, and none on a
-  price once their weight has run down to zero. That takes about 1,075 half-lives. That it's too
-  small to change a price much sooner, after a day with the default settings, is only tested.
+- Among two or more samples, how long the slowest took has no effect on the usual time. It has none
+  on a price once all their weight is gone, which takes about 1,075 half-lives **with no new sample**.
+  That a stall fades sooner, or while new samples keep coming, is only tested.
 
 **Plans**
 - A plan never switches a value that has been watched for less than `warm_up`.
@@ -226,22 +226,24 @@ The proofs are about calls that return. They don't rule out a panic, such as a f
 - `plan` fails only if a Duration can't hold some value's price, or the saving of the best plan. The
   problem is then `too_costly`. A limit makes no difference to whether it fails.
 - A plan never has more steps than its limit. They're the first steps of the full plan, and if that
-  fits, it's the full plan. Otherwise it has as many as fit and pay for themselves together. That it
-  takes about as long is only measured, by test/large_graphs.stet.
+  fits, it's the full plan. Otherwise it has as many as fit and pay for themselves together, which
+  may be none.
 
 **Checked on every call.** The search for the cut isn't proved. Each plan checks the cut against its
 flow, and would panic if that failed. It's proved that a plan which passes the check:
-- leads to the cheapest boundary at the prices above, switching included, of those that keep the pins
-  and leave alone just the values that are warming up, and takes the fewest steps if there's a tie,
-  unless a limit cuts it short
-- states the saving and switching cost of its own steps exactly, at those prices, with or without a limit
-- is empty, unless its saving exceeds its switching cost, with or without a limit.
+- states the saving and switching cost of its own steps exactly, at the prices above
+- is empty, unless its saving exceeds its switching cost
+- leads to the cheapest boundary, switching included, unless a limit cuts it short. That's among all
+  boundaries that switch no value which is pinned or warming up. A tie goes to the fewest steps.
 
 A mean time and a usual time are also checked to be numbers, of at most 2e12 seconds.
 
-**Only tested:** that the search ends, that those checks always pass, that a rate is never NaN or
-infinite (which `plan` would call `too_costly`), that the order of reports doesn't change a rate, that
-a value goes back after a stall, and which problem and names the other calls' refusals give. So is the
-idea behind the formulas, that they predict what a system would spend. The tests compare plans with a
-toy system that replays the traffic under every possible boundary, times with a plain model that keeps
-every sample, and edits with a plain list of values.
+**Only tested:**
+- that the search ends, and that those checks always pass
+- that a rate is always a finite number. One that was NaN would count as no traffic, without a warning.
+- that the order of reports doesn't change a rate
+- which problem and names a refusal gives, apart from those above
+- that the formulas predict what a system would spend.
+
+The tests compare plans with a toy system that replays the traffic under every possible boundary, times
+with a plain model that keeps every sample, and edits with a plain list of values.
