@@ -72,3 +72,81 @@ README.md or NOTES.md names each of these, so they aren't counted as bugs. Each 
   from `estimates` and the full plan. Its steps could be applied, and the next plan was just the rest.
 - Empty and odd names, repeated inputs, a name that's added again, an empty planner, and refusals.
 - README.md's three examples, in a new project after `stet add`. They print what it says.
+
+## 2027-01-09, a second look, at 86f8180
+One more bug, which is also about time. No wrong answer and no panic was seen. The bug above is still
+open. Settings are the defaults, and times are of optimized builds.
+
+### Bug: a plan is over 30 times slower if separate ledgers are added day by day
+There are 100 accounts that share nothing. Each has a balance for each day, from that day's entries and
+the balance before.
+```stet
+import eagerness { Planner }
+
+fn main() {
+  days = 7_300
+  start = Clock.monotonic()
+  now = start + 1m
+  var planner = Planner.new()
+  for day in 0..days {
+    for account in 0..100 {  // Swap these two loops, and the plan is quick.
+      name = "balance {account} {day}"
+      var inputs: List<Text> = ["entries {account} {day}"]
+      if day > 0 { inputs.push("balance {account} {day - 1}") }
+      planner.add_source(inputs[0], start)
+      planner.add_derived(name, inputs, start, compute_time: 1ms)
+      planner.record_write(inputs[0], now)
+      planner.record_read(name, now, 2)
+    }
+  }
+
+  asked = Clock.monotonic()
+  plan = planner.plan(now)
+  Console.print("{plan.steps.size} steps in {Clock.monotonic() - asked}")
+}
+```
+**The right answer** is 486,700 steps in a few seconds, since the same graph with the same reports takes
+2.3 s when it's added account by account. README.md ("Size") says that the time goes by the pairs in
+which one value depends on another, and those are the same. A user whose values arrive each day can't
+choose the order.
+
+**The program** gave as many steps, with the same saving, after **101 s** (80 s and 114 s in two other runs).
+
+| `days` | Values | Account by account | Day by day |
+|-|-|-|-|
+| 1,825 | 365,000 | 0.3 s | 6.9 s |
+| 3,650 | 730,000 | 0.8 s | 27 s |
+| 7,300 | 1,460,000 | 2.3 s | 101 s |
+
+This isn't the bug above: there's no shared input, and here `estimates` is as slow as `plan`. The traffic
+needn't be recent, either. With 1,825 days, an empty plan six days after the last report took 6.3 s.
+
+### For the owner to decide
+Each of these follows a rule in README.md or NOTES.md, so they aren't counted as bugs. Each could hurt a
+user, and gives no warning.
+
+1. **Steady sign-ups can hold a summary on demand for good.** `top` (200 ms, an overhead of 1 s) gets 10
+   reads a second, and changes once a minute. Every 30 s it takes a newly added derived value as another
+   input, so one of those is always warming up. After a day it was still on demand, at 1,201 s a horizon
+   against 1.9 s. With a sign-up every 61 s, it turned eager.
+2. **Short-lived readers hide most of an input's reads,** since a removal forgets them. `ranked` (100 ms,
+   an overhead of 1 s) changes once a second. Each second a page is added from it and read 10 times, and
+   5 s later the page is removed. `ranked` showed 0.86 reads a second, and not 10, and stayed on demand
+   for the whole hour, where it costs ten times as much.
+3. **With a limit, small steps can keep a large one waiting for good.** 10,000 feeds (10 ms, the default
+   overhead) each get 0 to 60 reads and 0 to 60 writes a minute, at random. A `report` (1 s) is added
+   last, and gets 600 reads and one write a minute. Taking 100 steps each minute, it was still on demand
+   after a day. Its step would save 6,200 s, and no plan that was taken saved over 197 s. With overheads
+   of 1 s, it waited 22 minutes.
+4. **Growing one value's inputs takes time that grows with the square of their number,** since each edit
+   lists them all. Adding 40,000 one at a time, as README.md's follow does, took 73 s (17 s for 20,000).
+
+### What else was tried
+- 29,000 random repeating graphs of 10,000 or 40,000 values, with shared inputs and summaries, and some
+  values pinned or warming up. Every step could be applied, and the next plan was empty. The slowest
+  were chains with a shared input, as in the first review. One with two summaries and no shared derived
+  input took 39 s at 200,000 values, so try those too when that bug is fixed.
+- 40,000 shallow graphs of 4,000 accounts with shared inputs, added in either order. No plan took over
+  60 ms. Three million independent feeds took 6 s, and 3.2 GB.
+- Memory stayed at 13 MB through 40 million samples that were out of order, 5 million values that came
+  and went, and 9,000 rounds each of very long names and of 3,000 inputs taken and dropped.
