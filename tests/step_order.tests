@@ -1,0 +1,113 @@
+// Which steps of a plan come first, and so which ones a limit keeps.
+
+import eagerness { Limit, Plan, Planner, Problem, Step }
+
+fn steps(plan: Plan) -> List<Text> { plan.steps.map(step => "{step.name} {step.to.name}") }
+
+// The number of steps, the saving to the nearest millisecond, and the switching cost.
+fn totals(plan: Plan) -> (Size, Duration, Duration) {
+  (plan.steps.size, (plan.saving + 500us).ms() * 1ms, plan.switching_cost)
+}
+
+// Each table loses by turning eager, and its report gains far more. All the tables are added first.
+fn plan_for_tables(limit: Limit?, has_rates: Bool = false) -> Plan fails Problem {
+  start = Clock.monotonic()
+  now = start + 1m
+  var planner = Planner.new()
+  for at in 1..=500 { planner.add_source("source {at}", start) }
+  for at in 1..=500 {
+    planner.add_derived("table {at}", ["source {at}"], start, 1ms, 1s)
+  }
+
+  if has_rates {
+    planner.add_source("market", start)
+    planner.add_derived("rates", ["market"], start, 1ms, 1s)
+  }
+
+  for at in 1..=500 {
+    var inputs: List<Text> = ["table {at}"]
+    if has_rates { inputs.push("rates") }
+    planner.add_derived("report {at}", inputs, start, 200ms, 1s)
+    planner.record_write("source {at}", now, 10)
+    planner.record_read("report {at}", now, 60)
+  }
+
+  planner.plan(now, limit)
+}
+
+fn totals_for_tables(limit: Limit?) -> (Size, Duration, Duration) fails Problem {
+  totals(plan_for_tables(limit))
+}
+
+test totals_for_tables {
+  none => (1_000, 52_011.650s, 1_100.5s)
+  100  => (100, 5_201.165s, 110.05s)
+  3    => (3, 104.541s, 3.202s)
+  2    => (2, 104.023s, 2.201s)
+  1    => (0, 0s, 0s)
+}
+
+test "a step that loses comes just before the one that pays for it" {
+  expected = List
+    .filled_by(500, at => ["table {at + 1} eager", "report {at + 1} eager"])
+    .flat_map(pair => pair)
+  expect steps(plan_for_tables(none)) == expected
+  expect steps(plan_for_tables(100)) == expected[..100]
+}
+
+test "the steps that one waits for go by gain too, and not as its inputs are listed" {
+  plan = plan_for_tables(5, has_rates: true)
+  expect steps(plan)
+    == ["rates eager", "table 1 eager", "report 1 eager", "table 2 eager", "report 2 eager"]
+  expect totals(plan) == (5, 518.564s, 5.403s)
+}
+
+test "small steps don't keep a large one waiting" {
+  start = Clock.monotonic()
+  now = start + 1m
+  var planner = Planner.new()
+  for at in 1..=500 {
+    planner.add_source("posts {at}", start)
+    planner.add_derived("feed {at}", ["posts {at}"], start, 10ms)
+    planner.record_write("posts {at}", now, 20)
+    planner.record_read("feed {at}", now, 30)
+  }
+
+  planner.add_source("sales", start)
+  planner.add_derived("report", ["sales"], start, 1s)
+  planner.record_write("sales", now, 1)
+  planner.record_read("report", now, 600)
+
+  one = planner.plan(now, limit: 1)
+  expect steps(one) == ["report eager"] and totals(one) == (1, 6_199.996s, 1s)
+  hundred = planner.plan(now, limit: 100)
+  expect steps(hundred) == steps(one) + List.filled_by(99, at => "feed {at + 1} eager")
+  expect totals(hundred) == (100, 6_302.466s, 1.99s)
+}
+
+test "steps to eager and to on demand go in one order" {
+  start = Clock.monotonic()
+  now = start + 1m
+  var planner = Planner.new()
+  planner.add_source("logs", start)
+  planner.add_source("posts", start)
+  planner.add_derived("index", ["logs"], start, 100ms, 1s)
+  planner.add_derived("search", ["index"], start, 2ms, 1s)
+  planner.add_derived("digest", ["posts"], start, 50ms, 1s)
+  planner.add_derived("feed", ["posts"], start, 10ms, 1s)
+  planner.add_derived("tags", ["posts"], start, 20ms, 1s)
+  planner.add_derived("chart", ["feed", "tags"], start, 200ms, 1s)
+  for name in ["index", "search"] { planner.apply(Step { name, to: :eager }) }
+  planner.record_write("logs", now, 600)
+  planner.record_write("posts", now, 30)
+  planner.record_read("search", now, 30)
+  for name in ["digest", "chart"] { planner.record_read(name, now, 600) }
+
+  plan = planner.plan(now)
+  expect steps(plan) == [
+    "tags eager", "feed eager", "chart eager", "search on_demand", "index on_demand",
+    "digest eager",
+  ]
+  expect totals(plan) == (6, 2_253.735s, 6.28s)
+  expect totals(planner.plan(now, limit: 4)) == (4, 1_368.760s, 4.23s)
+}
