@@ -1,6 +1,8 @@
 // Which steps of a plan come first, and so which ones a limit keeps.
 
 import eagerness { Limit, Plan, Planner, Problem, Step }
+import random
+import ./samples
 
 fn steps(plan: Plan) -> List<Text> { plan.steps.map(step => "{step.name} {step.to.name}") }
 
@@ -110,4 +112,58 @@ test "steps to eager and to on demand go in one order" {
   ]
   expect totals(plan) == (6, 2_253.735s, 6.28s)
   expect totals(planner.plan(now, limit: 4)) == (4, 1_368.760s, 4.23s)
+}
+
+// A step, with what it saves less what it costs.
+data Scored { step: Step, gain: Duration }
+
+// The plan's steps, as the estimates price them, in the order that their values were added.
+fn scored(planner: Planner, now: MonotonicTime, plan: Plan) -> List<Scored> fails Problem {
+  planner.estimates(now).filter_map(estimate => {
+    step = try plan.steps.first_where(each => each.name == estimate.name)
+    eager_saves = estimate.on_demand_price - estimate.eager_price
+    saving = if step.to == :eager { eager_saves } else { -eager_saves }
+    Scored { step, gain: saving - estimate.switching_cost }
+  })
+}
+
+// The README's rule, word for word.
+fn list_by_gain(planner: Planner, all: [Scored], some_steps: [Scored], edit listed: List<Step>)
+    fails Problem {
+  for each in some_steps.sorted_by(each => -each.gain) {
+    if listed.has(each.step) { continue }
+    awaited = match each.step.to {
+      :eager => planner.inputs(each.step.name)
+      :on_demand => planner.dependents(each.step.name)
+    }
+
+    list_by_gain(planner, all, all.filter(other => awaited.has(other.step.name)), edit listed)
+    listed.push(each.step)
+  }
+}
+
+test "any plan's steps go by gain, each just after those that it waits for" (seed: Int) {
+  var rng = random.new(seed)
+  start = Clock.monotonic()
+  now = start + 2m
+  var planner = samples.any_planner(edit rng, rng.below(40), start, 1m)
+  plan = planner.plan(now)
+  all = scored(planner, now, plan)
+  var expected = List<Step>()
+  list_by_gain(planner, all, all, edit expected)
+  expect plan.steps == expected
+  for step in plan.steps { planner.apply(step) }
+}
+
+// This doesn't use the rule. `steps_to` gives the fewest steps that any safe way could.
+test "the best step only ever waits for steps that it can't do without" (seed: Int) {
+  var rng = random.new(seed)
+  start = Clock.monotonic()
+  now = start + 2m
+  planner = samples.any_planner(edit rng, rng.below(40), start, 1m)
+  all = scored(planner, now, planner.plan(now))
+  best = all.min_by(each => -each.gain) else return
+  needed = planner.steps_to(best.step.name, best.step.to)
+  pays = all.filter(each => needed.has(each.step)).sum(each => each.gain.micros()) > 0
+  expect planner.plan(now, limit: needed.size).steps.has(best.step) == pays
 }
