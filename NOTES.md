@@ -1,14 +1,7 @@
 # Notes
 
 ## Open questions about the spec
-**What should a limit give when the plan's first steps don't pay for themselves?** An input may turn
-eager at a loss so that a later step can gain more. The ticket on limits asks for the first steps up
-to the limit, but it doesn't lift rule 4, which is in SPEC.md too. So rule 4 wins: the plan is the
-longest run of first steps that's within the limit and pays, and it's empty if there's none.
-
-The catch is that a limit which is too small then gives an empty plan each time, however much the full
-plan would save. The other choices are to let a plan that's cut short lose (lifting rule 4), or to
-pick steps that aren't the first (which helps only if some that pay fit in the limit).
+None.
 
 ## Rules that must always hold
 1. Every input of an eager value is eager too, after each step of a change or an edit.
@@ -31,6 +24,8 @@ pick steps that aren't the first (which helps only if some that pay fit in the l
 13. A plan never has more steps than the limit that I gave. They're the first steps of the full plan,
     and all of them if they fit. It fails just when the full plan would, with the same problem.
 14. A plan's saving and switching cost are exactly those of its own steps.
+15. Every plan's steps go by gain, greatest first, each just after any unlisted steps that it waits
+    for, which go in the same way. Equal gains go in the order that their values were added.
 
 ## Other rules that a user would notice
 - "A change" is a whole plan, as it's returned. Its saving has to exceed its switching cost, but one

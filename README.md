@@ -51,6 +51,17 @@ through three hours of changing traffic.
 | `remove(name)` | Forgets a source or a derived value. |
 | `inputs(name)`, `dependents(name)` | Return a value's inputs as first listed, or the values that have it as an input, as added. Neither has repeats. |
 
+## The order of a plan's steps
+The steps that gain the most come first, with or without a limit.
+- A step's *gain* is its own saving less its own switching cost.
+- A step to eager *waits for* the plan's steps for that value's inputs. A step to on demand waits for
+  those for the values that have it as an input.
+- The steps are listed by gain, greatest first. But just before each come any unlisted steps that it
+  waits for, listed in the same way.
+- Equal gains go in the order that their values were added.
+
+The steps of a pin or an edit are in a safe order too, but prices play no part in it.
+
 ## Taking a few steps at a time
 Give `plan` a limit, which is for that one request. In place of the loop above:
 
@@ -69,9 +80,10 @@ just when the full plan would, and takes about as long. Pins and edits have no l
 
 **A plan that's cut short still has to pay for itself.** An input may turn eager at a loss so that a
 later step can gain more. If the steps up to the limit don't save more than they cost, the last are
-left off until the rest do, or none is left. So **a limit that's too small can give an empty plan each
-time**, while the full plan would save a lot. If a plan is empty, asking with no limit shows whether
-that's why.
+left off until the rest do, or none is left. So **a limited plan can be empty each time, if the best
+step waits for too many that lose**, though the full plan would save a lot. When you get an empty plan,
+ask with no limit to see whether that's why. If it is, raise the limit for one request. Or keep that
+full plan, and `apply` a few of its steps at a time: each is safe, but you lose until the one that pays.
 
 ## Editing the graph
 Carrying on from the first example, the feed follows Ann, and later she closes her account.

@@ -476,7 +476,8 @@ pub fn Planner.estimates(self, now: MonotonicTime) -> List<Estimate> fails Probl
 }
 
 // Proposes the change that saves the most, after what it costs to make. Nothing is switched until
-// you `apply` its steps. One step may lose, if it lets another gain more.
+// you `apply` its steps. One step may lose, if it lets another gain more. The steps that gain the
+// most come first, each just after any that it has to wait for.
 //
 // If it has more steps than `limit`, you get as many of its first steps as are within the limit and
 // pay for themselves together, which may be none. The saving and the cost are those of just these.
@@ -495,7 +496,7 @@ pub fn Planner.plan(self, now: MonotonicTime, limit: Limit? = none) -> Plan fail
   // to fit and to pay.
   claim if succeeds {
     predicted = @predicted_prices(now)
-    unlimited = decide.decide(@graph, @too_new(now), predicted).switches
+    unlimited = decide.decide(@graph, @too_new(now), predicted, @serials).switches
     most = limit else unlimited.size
     is_longest_paying_start(predicted, @graph.modes, unlimited, most, @switches(result.steps))
       and (unlimited.size > most or @switches(result.steps) == unlimited)
@@ -518,11 +519,11 @@ pub fn Planner.plan(self, now: MonotonicTime, limit: Limit? = none) -> Plan fail
 
   // The limit plays no part in that.
   claim if @has_every_price(now) {
-    succeeds == decide.decide(@graph, @too_new(now), @predicted_prices(now)) succeeds
+    succeeds == decide.decide(@graph, @too_new(now), @predicted_prices(now), @serials) succeeds
   }
 
   prices = @prices(now)
-  full = decide.decide(@graph, @warming_up(now), prices) catch decide.TooCostly(_) {
+  full = decide.decide(@graph, @warming_up(now), prices, @serials) catch decide.TooCostly(_) {
     fail :too_costly
   }
 

@@ -2,9 +2,10 @@
 
 part lemmas/decide
 
+import ./agenda { best_first }
 import ./cut { minimum_cut }
-import ./graph { Graph, Mode, Switch }
-import ./order { after, flipped, is_direct, switches_for }
+import ./graph { Graph, Mode, Switch, sorted_by_key }
+import ./order { after, flipped, is_direct }
 import ./pins { is_allowed_order }
 import ./verify { gained, is_best, is_candidate, share }
 
@@ -26,9 +27,11 @@ pub data Decision { switches: List<Switch>, saving: Micros, switching_cost: Micr
 pub data TooCostly {}
 
 // Returns the switches to the cheapest boundary, counting the cost of getting there. Pinned values
-// and those that are held stay as they are.
-pub fn decide(graph: Graph, is_held: [Bool], prices: [Price]) -> Decision fails TooCostly {
-  require is_held.size == graph.size(), prices.size == graph.size()
+// and those that are held stay as they are. The switches go by gain, and then by serial, as far as
+// that's safe.
+pub fn decide(graph: Graph, is_held: [Bool], prices: [Price], serials: [Int]) -> Decision
+    fails TooCostly {
+  require is_held.size == graph.size(), prices.size == graph.size(), serials.size == graph.size()
   claim if fails { saves_too_much(graph, is_held, prices) }
   claim if succeeds {
     every switch in result.switches { is_held.get(switch.value) == false }
@@ -85,10 +88,21 @@ pub fn decide(graph: Graph, is_held: [Bool], prices: [Price]) -> Decision fails 
   proof staying_is_free(prices, graph.modes)
   if saving > max_micros { fail TooCostly {} }
   Decision {
-    switches: switches_for(graph, values),
+    switches: best_first(graph, by_gain(values, graph.modes, prices, serials)),
     saving: Int(saving),
     switching_cost: Int(switching),
   }
+}
+
+// Sorts values by what their own switch saves less what it costs, greatest first, and then by
+// serial.
+fn by_gain(take values: List<Size>, modes: [Mode], prices: [Price], serials: [Int]) -> List<Size> {
+  losses = List.filled_by(prices.size, value => {
+    price = prices[value]
+    price.of(modes[value].other) + price.switching - price.of(modes[value])
+  })
+
+  sorted_by_key(sorted_by_key(values, serials), losses)
 }
 
 // Returns as many of a decision's first switches as are within the limit and pay for themselves

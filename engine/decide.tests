@@ -1,11 +1,16 @@
 import random
 import ./samples
 
+// The values were added in the order of their numbers.
+fn decide_as_numbered(graph: Graph, is_held: [Bool], prices: [Price]) -> Decision fails TooCostly {
+  decide(graph, is_held, prices, List.filled_by(graph.size(), value => value))
+}
+
 // The switches for one value with no inputs, which starts on demand.
 fn switches_of_one(eager: Micros, on_demand: Micros, switching: Micros) -> Size {
   var graph = Graph.new()
   graph.add([])
-  decision = decide(graph, [false], [Price { eager, on_demand, switching }]) catch _ {
+  decision = decide_as_numbered(graph, [false], [Price { eager, on_demand, switching }]) catch _ {
     panic("the prices fit")
   }
 
@@ -29,7 +34,7 @@ test "a switch that only breaks even doesn't ride along with one that pays" {
     Price { eager: 0, on_demand: 5, switching: 5 },
     Price { eager: 0, on_demand: 99, switching: 5 },
   ]
-  expect decide(graph, [false, false], prices)
+  expect decide_as_numbered(graph, [false, false], prices)
     == Decision { switches: [Switch { value: 1, to: :eager }], saving: 99, switching_cost: 5 }
 }
 
@@ -39,9 +44,9 @@ test "a saving that a Duration couldn't hold is refused, and one that just fits 
   graph.add([])
   first = Price { eager: 0, on_demand: max_micros - 1, switching: 1 }
   fits = Price { eager: max_micros - 1, on_demand: max_micros, switching: 0 }
-  expect decide(graph, [false, false], [first, fits]).saving == max_micros
+  expect decide_as_numbered(graph, [false, false], [first, fits]).saving == max_micros
   too_much = Price { ..fits, eager: max_micros - 2 }
-  expect decide(graph, [false, false], [first, too_much]) fails TooCostly {}
+  expect decide_as_numbered(graph, [false, false], [first, too_much]) fails TooCostly {}
 }
 
 // The running cost, the switching cost and the number of switches.
@@ -74,7 +79,7 @@ test "it agrees with trying every boundary" (seed: Int) {
     if is_held[value] { options.retain(modes => modes[value] == mode) }
   }
 
-  decision = decide(graph, is_held, prices)
+  decision = decide_as_numbered(graph, is_held, prices)
   chosen = samples.follow(graph, decision.switches)
   (running, switching, count) = costs(prices, graph.modes, chosen)
   expect options.has(chosen)
@@ -105,7 +110,7 @@ test "the search passes its check on larger graphs, with held values and prices 
     switching: rng.below(limit) >> rng.below(60),
   })
 
-  decision = decide(graph, is_held, prices)
+  decision = decide_as_numbered(graph, is_held, prices)
   (running, switching, _) = costs(prices, graph.modes, samples.follow(graph, decision.switches))
   expect decision.saving == costs(prices, graph.modes, graph.modes).0 - running
   expect decision.switching_cost == switching
@@ -129,11 +134,11 @@ test "with prices of any size, it only fails if the cheapest boundary saves too 
   })
 
   is_held = List.filled_by(6, _ => rng.chance(0.1))
-  expected = decide(graph, is_held, small)
+  expected = decide_as_numbered(graph, is_held, small)
   if expected.saving > 8 {
-    expect decide(graph, is_held, large) fails TooCostly {}
+    expect decide_as_numbered(graph, is_held, large) fails TooCostly {}
   } else {
-    expect decide(graph, is_held, large) == Decision {
+    expect decide_as_numbered(graph, is_held, large) == Decision {
       ..expected,
       saving: expected.saving * scale,
       switching_cost: expected.switching_cost * scale,
@@ -156,7 +161,8 @@ fn limited_chain(limit: Limit) -> (Size, Int, Int) fails TooCostly {
     [-2, 4, 6, -1, -9, 20].map(saving => Price { eager: 10, on_demand: 10 + saving, switching: 1 })
 
   graph = chain(6)
-  decision = limited(decide(graph, List.filled(6, false), prices), graph.modes, prices, limit)
+  decision =
+    limited(decide_as_numbered(graph, List.filled(6, false), prices), graph.modes, prices, limit)
   (decision.switches.size, decision.saving, decision.switching_cost)
 }
 
@@ -177,7 +183,7 @@ test "the first switches may lose more than an Int holds, on the way to a saving
   small_win = Price { ..win, on_demand: 1 }
   prices = List.filled(10, loss) + List.filled(10, win) + [small_win, small_win]
   graph = chain(22)
-  full = decide(graph, List.filled(22, false), prices)
+  full = decide_as_numbered(graph, List.filled(22, false), prices)
   expect limited(full, graph.modes, prices, each(10, 20)).switches == []
   expect limited(full, graph.modes, prices, 21)
     == Decision { switches: copy full.switches[..21], saving: 1, switching_cost: 0 }
@@ -192,7 +198,7 @@ test "a limit agrees with dropping the last switch until the rest fit and pay" (
     switching: rng.below(3),
   })
 
-  full = decide(graph, List.filled(12, false), prices)
+  full = decide_as_numbered(graph, List.filled(12, false), prices)
   for limit in 0..=full.switches.size + 1 {
     var switches = copy full.switches.first_items(limit)
     loop {

@@ -149,7 +149,7 @@ fn dragged(graph: Graph, values: [Size], mode: Mode) -> List<Size> {
 }
 
 // Which neighbors have to be in this mode whenever a value is.
-table pull(mode: Mode) -> Direction {
+pub table pull(mode: Mode) -> Direction {
   :eager     => :to_inputs
   :on_demand => :to_dependents
 }

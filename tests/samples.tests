@@ -5,8 +5,12 @@ import random
 
 // Its values were added during the `span` after `start`, and its traffic is reported at the end of
 // that. There are few different costs and counts, so ties are common.
-pub fn any_planner(edit rng: random.Rng, size: Size, start: MonotonicTime, span: Duration)
-    -> Planner fails Problem {
+pub fn any_planner(
+  edit rng: random.Rng,
+  size: Size,
+  start: MonotonicTime,
+  span: Duration,
+) -> Planner fails Problem {
   var planner = Planner.new()
   for source in 0..3 {
     planner.add_source("source {source}", start)
