@@ -496,30 +496,35 @@ pub fn Planner.plan(self, now: MonotonicTime, limit: Limit? = none) -> Plan fail
   // to fit and to pay.
   claim if succeeds {
     predicted = @predicted_prices(now)
-    unlimited = decide.decide(@graph, @too_new(now), predicted, @serials).switches
+    unlimited = decide.decide(@graph, @held(now), predicted, @serials).switches
     most = limit else unlimited.size
     is_longest_paying_start(predicted, @graph.modes, unlimited, most, @switches(result.steps))
       and (unlimited.size > most or @switches(result.steps) == unlimited)
   }
 
-  // No value is switched before it has been watched for the whole warm-up.
+  // A value that hasn't been watched for the whole warm-up is only switched to eager, and only if
+  // one that has depends on it.
   claim if succeeds {
     every step in result.steps {
-      @numbers.has(step.name) and now - @usage(step.name).added >= @settings.warm_up
+      @numbers.has(step.name)
+        and (now - @usage(step.name).added >= @settings.warm_up
+          or (step.to == :eager and any other, usage in @usages {
+            now - usage.added >= @settings.warm_up and @graph.depends_on(other, @numbers[step.name])
+          }))
     }
   }
 
   // It only fails if a Duration couldn't hold a price, or the best plan's saving.
   claim if fails { fails :too_costly }
   claim if @has_every_price(now) {
-    succeeds or saves_too_much(@graph, @too_new(now), @predicted_prices(now))
+    succeeds or saves_too_much(@graph, @held(now), @predicted_prices(now))
   } else {
     fails
   }
 
   // The limit plays no part in that.
   claim if @has_every_price(now) {
-    succeeds == decide.decide(@graph, @too_new(now), @predicted_prices(now), @serials) succeeds
+    succeeds == decide.decide(@graph, @held(now), @predicted_prices(now), @serials) succeeds
   }
 
   prices = @prices(now)
@@ -632,7 +637,7 @@ fn Planner.derived_values(self) -> List<Size> {
 
 // Says which values are too new for their rates to be trusted.
 fn Planner.warming_up(self, now: MonotonicTime) -> List<Bool> {
-  claim result == @too_new(now)
+  claim result == @held(now)
 
   @usages.map(usage => now - usage.added < @settings.warm_up)
 }
@@ -774,10 +779,19 @@ spec fn Planner.too_new(self, now: MonotonicTime) -> [Bool] {
   @usages.map(usage => (usage.added - now).micros() + @settings.warm_up.micros() > 0)
 }
 
+// The warm-up holds each new value, unless it's on demand and one that isn't new depends on it.
+spec fn Planner.held(self, now: MonotonicTime) -> [Bool] {
+  is_new = @too_new(now)
+  range_list(0, is_new.size).map(value => {
+    is_needed = any other in 0..is_new.size { not is_new[other] and @graph.depends_on(other, value) }
+    is_new[value] and not (@graph.modes[value] == :on_demand and is_needed)
+  })
+}
+
 // The plan leads to the cheapest boundary at the predicted prices.
 spec fn Planner.is_best(self, plan: Plan, now: MonotonicTime) -> Bool {
   modes = after(@graph.modes, @switches(plan.steps))
-  is_cheapest(@graph, @too_new(now), @predicted_prices(now), modes)
+  is_cheapest(@graph, @held(now), @predicted_prices(now), modes)
 }
 
 // The plan says what its own steps save and cost, at the predicted prices.

@@ -1,6 +1,8 @@
 // Which values the warm-up holds, when new ones keep arriving.
 
 import eagerness { Plan, Planner, Problem, Step }
+import random
+import ./samples
 
 // The steps, the saving to the nearest millisecond, and the switching cost.
 fn summary(plan: Plan) -> (Text, Duration, Duration) {
@@ -56,4 +58,20 @@ test "a summary turns eager though someone signs up every 30 seconds" {
   }
 
   expect planner.mode("top") == :eager
+}
+
+// This doesn't use the rule. The warm-up is there to protect new values, and not to stall old ones.
+test "a value that has warmed up turns eager if that saves enough, however new its inputs are" (
+  seed: Int,
+) {
+  var rng = random.new(seed)
+  start = Clock.monotonic()
+  now = start + 1m
+  var planner = samples.any_planner(edit rng, rng.below(40), start, 1m)
+  inputs = planner.estimates(now).map(estimate => estimate.name).filter(_ => rng.chance(0.2))
+  planner.add_derived("top", inputs, start, compute_time: 1h)
+  planner.record_update("top", now, 1ms)
+  planner.record_read("top", now, 600)
+  is_possible = planner.steps_to("top", :eager) succeeds
+  expect planner.plan(now).steps.has(Step { name: "top", to: :eager }) == is_possible
 }
