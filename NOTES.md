@@ -26,6 +26,8 @@ None.
 14. A plan's saving and switching cost are exactly those of its own steps.
 15. Every plan's steps go by gain, greatest first, each just after any unlisted steps that it waits
     for, which go in the same way. Equal gains go in the order that their values were added.
+16. A plan switches a value that's warming up only to eager, and only if one that has finished
+    warming up depends on it. Such a value is priced and switched like any other.
 
 ## Other rules that a user would notice
 - "A change" is a whole plan, as it's returned. Its saving has to exceed its switching cost, but one
@@ -49,7 +51,9 @@ None.
   as of that report.
 - A rate is measured from when its value was added, or from its earliest report if that's earlier. It's
   measured over at least the warm-up, so a value's first few events aren't blown up.
-- A value that's warming up also holds the values that it would have to switch with.
+- A value that the warm-up holds also holds the values that it would have to switch with. So a new
+  eager value keeps all that it depends on eager.
+- A value that has warmed up frees the new values that it depends on even if it's pinned on demand.
 - Applying a step to the mode that a value is already in does nothing.
 - Prices are rounded to whole microseconds over the horizon. If one is more than a Duration holds
   (about 36,000 years), the whole plan fails with `too_costly`, even if that value is pinned. So use a

@@ -139,9 +139,13 @@ which can switch a value back and forth.
 |-|-|-|
 | `half_life` | 10m | The age at which a report counts half as much as a new one. |
 | `horizon` | 10m | The time within which a change has to pay for itself. |
-| `warm_up` | 1m | How long a new value is watched before a plan may switch it. |
+| `warm_up` | 1m | How long a new value is watched before a plan may switch it, but see below. |
 | `wait_weight` | 1.0 | How much worse computing is while a reader waits than in the background. |
 | `keeps_results` | false | Whether an on-demand value keeps its result until an input changes, as in a build tool. |
+
+The warm-up doesn't hold an on-demand value if one that has finished its own warm-up depends on it,
+directly or not. A plan prices and switches it like any other, so a steady flow of new inputs can't keep
+a summary on demand. Every other new value is held, including any that's eager.
 
 With `keeps_results`, an on-demand value is computed needs × changes / (needs + changes) times a
 second. That's never more often than an eager one, so raise `wait_weight` too. The formula takes reads
@@ -233,7 +237,8 @@ only measured, and REVIEWS.md has a graph of 100,000 values whose plan takes two
   That a stall fades sooner, or while new samples keep coming, is only tested.
 
 **Plans**
-- A plan never switches a value that has been watched for less than `warm_up`.
+- A plan switches a value that has been watched for less than `warm_up` only to eager, and only if one
+  that has been watched for that long depends on it.
 - Each step switches a different value, to the mode that it isn't in.
 - `plan` fails only if a Duration can't hold some value's price, or the saving of the best plan. The
   problem is then `too_costly`. A limit makes no difference to whether it fails.
@@ -246,7 +251,7 @@ flow, and would panic if that failed. It's proved that a plan which passes the c
 - states the saving and switching cost of its own steps exactly, at the prices above
 - is empty, unless its saving exceeds its switching cost
 - leads to the cheapest boundary, switching included, unless a limit cuts it short. That's among all
-  boundaries that switch no value which is pinned or warming up. A tie goes to the fewest steps.
+  boundaries that switch no value which is pinned or held by the warm-up. A tie goes to the fewest steps.
 
 A mean time and a usual time are also checked to be numbers, of at most 2e12 seconds.
 

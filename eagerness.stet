@@ -13,6 +13,7 @@ import ./engine/loops { Loop, closes_a_loop, is_loop }
 import ./engine/order { after, is_direct }
 import ./engine/pins { is_allowed_order, is_in_the_way, takes_at_least }
 import ./engine/pricing { Traffic, Usage }
+import ./engine/warm_up { is_held }
 
 // An `:eager` value is updated whenever an input changes, and an `:on_demand` one when it's read.
 pub type Mode = graph.Mode
@@ -528,7 +529,7 @@ pub fn Planner.plan(self, now: MonotonicTime, limit: Limit? = none) -> Plan fail
   }
 
   prices = @prices(now)
-  full = decide.decide(@graph, @warming_up(now), prices, @serials) catch decide.TooCostly(_) {
+  full = decide.decide(@graph, @held_by_warm_up(now), prices, @serials) catch decide.TooCostly(_) {
     fail :too_costly
   }
 
@@ -635,11 +636,10 @@ fn Planner.derived_values(self) -> List<Size> {
   sorted_by_key(derived, @serials)
 }
 
-// Says which values are too new for their rates to be trusted.
-fn Planner.warming_up(self, now: MonotonicTime) -> List<Bool> {
+fn Planner.held_by_warm_up(self, now: MonotonicTime) -> List<Bool> {
   claim result == @held(now)
 
-  @usages.map(usage => now - usage.added < @settings.warm_up)
+  warm_up.held(@graph, @usages.map(usage => now - usage.added < @settings.warm_up))
 }
 
 fn Planner.prices(self, now: MonotonicTime) -> List<Price> fails Problem {
@@ -779,13 +779,9 @@ spec fn Planner.too_new(self, now: MonotonicTime) -> [Bool] {
   @usages.map(usage => (usage.added - now).micros() + @settings.warm_up.micros() > 0)
 }
 
-// The warm-up holds each new value, unless it's on demand and one that isn't new depends on it.
+// For each value, whether the warm-up holds it.
 spec fn Planner.held(self, now: MonotonicTime) -> [Bool] {
-  is_new = @too_new(now)
-  range_list(0, is_new.size).map(value => {
-    is_needed = any other in 0..is_new.size { not is_new[other] and @graph.depends_on(other, value) }
-    is_new[value] and not (@graph.modes[value] == :on_demand and is_needed)
-  })
+  range_list(0, @graph.size()).map(value => is_held(@graph, @too_new(now), value))
 }
 
 // The plan leads to the cheapest boundary at the predicted prices.

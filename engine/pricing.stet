@@ -19,7 +19,8 @@ pub data Settings {
   half_life: Period = 10m,
   // How far ahead savings are counted. A change has to pay for itself within this time.
   horizon: Period = 10m,
-  // How long a new value is watched before a plan may switch it.
+  // How long a new value is watched before a plan may switch it. A plan may turn it eager sooner,
+  // if a value that has warmed up depends on it.
   warm_up: Period = 1m,
   // What a second of computing costs while a reader waits, if one in the background costs 1.
   wait_weight: Weight = 1.0,
