@@ -133,3 +133,47 @@ test "the search is as quick when edits have left the numbers in no order" {
     expect passes <= 300
   }
 }
+
+// Some of a long graph's values: all of them, or evenly spaced ones, and perhaps only in one part.
+fn any_run(edit rng: random.Rng, size: Size) -> List<Size> {
+  spacing = if rng.chance(0.5) { 1 } else { 1 + rng.below(20) }
+  first = if rng.chance(0.7) { rng.below(spacing) } else { rng.below(size) }
+  end = if rng.chance(0.7) { size } else { first + rng.below(size - first) }
+  List.filled_by((end - first).ceil_div(spacing), at => first + at * spacing)
+}
+
+// Adds inputs that many values share, and summaries of many values. Each is a shortcut between
+// values that are far apart, but only a little can pass through it to each of them.
+fn add_shared_values(edit rng: random.Rng, edit graph: Graph, edit gains: List<i128>) {
+  size = graph.size()
+  for _ in 0..1 + rng.below(4) {
+    run = any_run(edit rng, size)
+    amount = i128(any_amount(edit rng).abs()) * rng.below(size) + 1
+    shared = graph.size()
+    if rng.chance(0.5) {
+      graph.add(run)
+      gains.push(amount)
+    } else {
+      graph.add([])
+      graph.move(:to_inputs, Set.of([shared]))
+      for value in run { graph.rewire(value, graph.inputs[value] + [shared]) }
+      gains.push(-amount)
+    }
+  }
+}
+
+test "the search is as quick when a long graph has shared inputs and summaries" {
+  set_time_limit(120s)
+  size = 10_000
+  for seed in 0..500 {
+    var rng = random.new(seed)
+    period = 1 + rng.below(4)
+    var graph = repeating_graph(edit rng, period, size)
+    var gains = repeating_gains(edit rng, period, size)
+    add_shared_values(edit rng, edit graph, edit gains)
+    cut = minimum_cut(graph, gains)
+    expect verify.is_best(graph, List.filled(graph.size(), false), gains, cut)
+    passes = cut.work / (graph.size() + cut.payments.size)
+    expect passes <= 300
+  }
+}
