@@ -19,18 +19,20 @@ pub data Cut { modes: List<Mode>, payments: List<Payment>, work: Int = 0 }
 pub fn minimum_cut(graph: Graph, gains: [i128]) -> Cut {
   require gains.size == graph.size()
 
-  var network = Network.new(graph.inputs, gains), round = 0, next_refund = 8
+  // Each way of steering the surpluses is slow on some graphs, so they take turns. The search ends
+  // because a round by the shortest ways always pays some debt, and no round adds to one.
+  var network = Network.new(graph.inputs, gains), round = 0
   loop {
-    network.measure_distances()
-    if network.active.is_empty() { break }
     round += 1
-    if round == next_refund {
-      // A refund undoes some work, so the search only ends because they get further apart.
-      network.refund_surpluses(graph.in_order())
-      next_refund *= 2
-    } else {
-      network.push_for_a_while()
-    }
+    if round % 3 == 0 { network.find_widest_ways() } else { network.find_shortest_ways() }
+    if network.active.is_empty() { break }
+    network.push_for_a_while()
+    if round % 3 == 0 { network.mirror() }
+  }
+
+  if network.is_mirrored {
+    network.mirror()
+    network.find_shortest_ways()
   }
 
   modes =
@@ -38,28 +40,32 @@ pub fn minimum_cut(graph: Graph, gains: [i128]) -> Cut {
   Cut { modes, payments: take network.payments, work: network.work }
 }
 
-// One end of an edge. Any amount can move toward an input, and what was paid can move back.
-type Arc { target: Size, payment: Size, is_to_input: Bool }
+// One end of an edge. Any amount can move one way, and what was paid can move back. Until the
+// network is mirrored, the unlimited way is toward the input.
+type Arc { target: Size, payment: Size, is_unlimited: Bool }
 
 type Network {
   arcs: List<List<Arc>>,
   payments: List<Payment>,
   balances: List<i128>,
-  // At most the number of arcs to the nearest debt. The number of values means that there's none.
+  // A surplus only moves to a lower distance. The number of values means that no debt is in reach.
   distances: List<Size>,
   // How many of each value's arcs are known not to lead closer to a debt.
   arcs_tried: List<Size>,
   // The values that have a surplus, and may still be able to pass it on.
   active: List<Size>,
+  is_mirrored: Bool = false,
   work: Int = 0,
+  // The work at which this round stops.
+  work_limit: Int = 0,
 }
 
 fn Network.new(inputs: [List<Size>], gains: [i128]) -> Network {
   var arcs = List.filled(inputs.size, List<Arc>()), payments = List<Payment>()
   for value, its_inputs in inputs {
     for place, input in its_inputs {
-      arcs[value].push(Arc { target: input, payment: payments.size, is_to_input: true })
-      arcs[input].push(Arc { target: value, payment: payments.size, is_to_input: false })
+      arcs[value].push(Arc { target: input, payment: payments.size, is_unlimited: true })
+      arcs[input].push(Arc { target: value, payment: payments.size, is_unlimited: false })
       payments.push(Payment { value, place, amount: 0 })
     }
   }
@@ -74,8 +80,8 @@ fn Network.new(inputs: [List<Size>], gains: [i128]) -> Network {
   }
 }
 
-// Makes the distances exact, by a breadth-first search back from the debts.
-fn Network.measure_distances(edit self) {
+// Makes each distance the number of arcs to the nearest debt, by a breadth-first search.
+fn Network.find_shortest_ways(edit self) {
   unreachable = @arcs.size
   var found = List<Size>(), done: Size = 0
   for value, balance in @balances {
@@ -90,7 +96,7 @@ fn Network.measure_distances(edit self) {
     if @balances[value] > 0 { @active.push(value) }
     for arc in @arcs[value] {
       if @distances[arc.target] != unreachable { continue }
-      if arc.is_to_input and @payments[arc.payment].amount == 0 { continue }
+      if arc.is_unlimited and @payments[arc.payment].amount == 0 { continue }
       @distances[arc.target] = @distances[value] + 1
       found.push(arc.target)
     }
@@ -100,11 +106,64 @@ fn Network.measure_distances(edit self) {
   }
 }
 
-// Stops after about as much work as measuring takes. Until the distances are measured again, a
-// surplus that has been cut off from every debt only goes around in circles.
+// A way for a value to pay a debt, and how much its first arc can carry.
+type Way { width: i128, value: Size, found: Int }
+
+fn is_wider(a: Way, b: Way) -> Bool { (a.width, b.found) > (b.width, a.found) }
+
+// Numbers the values outward from the debts, always by the widest arc, and takes those numbers as
+// the distances. A value that many others share is a shortcut between them, but a narrow one, and a
+// large surplus that took the shortest ways would have to pass through it a little at a time.
+fn Network.find_widest_ways(edit self) {
+  unreachable = @arcs.size
+  var widths = @balances.map(balance => max(-balance, 0))
+  var ways = Heap<Way>()
+  var found = 0
+  var done: Size = 0
+  for value, width in widths {
+    if width > 0 {
+      ways.push(Way { width, value, found }, is_wider)
+      found += 1
+    }
+  }
+
+  @distances.fill(unreachable)
+  @active.clear()
+  while ways.pop(is_wider) is some(way) {
+    if @distances[way.value] != unreachable { continue }
+    @distances[way.value] = done
+    done += 1
+    if @balances[way.value] > 0 { @active.push(way.value) }
+    for arc in @arcs[way.value] {
+      width = if arc.is_unlimited { @payments[arc.payment].amount } else { i128.max_value() }
+      if width <= widths[arc.target] or @distances[arc.target] != unreachable { continue }
+      widths[arc.target] = width
+      ways.push(Way { width, value: arc.target, found }, is_wider)
+      found += 1
+    }
+  }
+
+  for edit arcs in @arcs { arcs.sort_by_int(arc => @distances[arc.target]) }
+  @arcs_tried.fill(0)
+  @work += 2 * (@arcs.size + 2 * @payments.size)
+}
+
+// Swaps surpluses with debts, and turns each arc around. The payments mean what they did, but now
+// it's the debts that travel. One surplus is slow to be shared out among many far debts, while
+// those debts can gather on their way to it.
+fn Network.mirror(edit self) {
+  @is_mirrored = not @is_mirrored
+  for edit balance in @balances { balance = -balance }
+  for edit arcs in @arcs {
+    for edit arc in arcs { arc.is_unlimited = not arc.is_unlimited }
+  }
+}
+
+// Stops after about as much work as finding the ways takes. Until they're found again, a surplus
+// that has been cut off from every debt only goes around in circles.
 fn Network.push_for_a_while(edit self) {
-  limit = @work + 2 * (@arcs.size + @payments.size)
-  while @work < limit and not @active.is_empty() { @sweep() }
+  @work_limit = @work + 2 * (@arcs.size + @payments.size)
+  while @work < @work_limit and not @active.is_empty() { @sweep() }
 }
 
 // A value's place in a sweep.
@@ -128,39 +187,31 @@ fn Network.sweep(edit self) {
   }
 }
 
-// Finds an open arc toward a debt, unless the value has no surplus or is cut off from every debt.
+// Finds an open arc toward a debt, unless the value has no surplus, is cut off from every debt,
+// or would have to be relabeled after the round's limit.
 fn Network.next_arc(edit self, value: Size) -> Arc? {
   while @balances[value] > 0 and @distances[value] < @arcs.size {
     @work += 1
     if @arcs[value].get(@arcs_tried[value]) is some(arc) {
       if @is_open(arc) and @distances[arc.target] < @distances[value] { return arc }
       @arcs_tried[value] += 1
-    } else {
+    } else if @work < @work_limit {
       @relabel(value)
+    } else {
+      // A value with many arcs could otherwise look at them all again for each one that it fills.
+      break
     }
   }
 
   none
 }
 
-// Hands each surplus back to those who paid it, starting with the nearest to a debt. One that was
-// collected from many values can only go back in as many small parts, each of which would otherwise
-// take a round. `order` has inputs before their dependents, so one pass takes it all the way.
-fn Network.refund_surpluses(edit self, order: [Size]) {
-  for value in order {
-    if @balances[value] <= 0 or @distances[value] == @arcs.size { continue }
-    to_payers = @arcs[value].filter(arc => not arc.is_to_input)
-    for arc in to_payers.sorted_by(each => @distances[each.target]) { @push(value, arc) }
-    @work += @arcs[value].size
-  }
-}
-
-fn Network.is_open(self, arc: Arc) -> Bool { arc.is_to_input or @payments[arc.payment].amount > 0 }
+fn Network.is_open(self, arc: Arc) -> Bool { arc.is_unlimited or @payments[arc.payment].amount > 0 }
 
 fn Network.push(edit self, value: Size, arc: Arc) {
   edit paid = @payments[arc.payment].amount
-  amount = if arc.is_to_input { @balances[value] } else { min(@balances[value], paid) }
-  paid += if arc.is_to_input { amount } else { -amount }
+  amount = if arc.is_unlimited { @balances[value] } else { min(@balances[value], paid) }
+  paid += if arc.is_unlimited { amount } else { -amount }
   @balances[value] -= amount
   @balances[arc.target] += amount
 }

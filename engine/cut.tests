@@ -177,3 +177,12 @@ test "the search is as quick when a long graph has shared inputs and summaries" 
     expect passes <= 300
   }
 }
+
+// Otherwise a plan would depend on how many rounds its search took.
+test "of the best sets, it always finds the largest" (seed: Int) {
+  var rng = random.new(seed)
+  graph = repeating_graph(edit rng, 1 + rng.below(4), 500)
+  gains = List.filled_by(500, value => i128(rng.between(-2, 2) + value / 250 * 2 - 1))
+  without_ties = gains.map(gain => 1_000 * gain + 1)
+  expect minimum_cut(graph, gains).modes == minimum_cut(graph, without_ties).modes
+}
