@@ -49,3 +49,102 @@ test "it agrees with a search from each value, across several batches" (size: u8
   expect to_dependents(mixed, mixed_rates) == samples.renumbered(downstream, numbers)
   expect to_inputs(mixed, mixed_rates) == samples.renumbered(upstream, numbers)
 }
+
+// Separate accounts, with the same few values for each day. Those take inputs from that day and the
+// day before, and perhaps from something that all the accounts share. There may be a daily total.
+fn ledgers(edit rng: random.Rng, accounts: Size, days: Size) -> Graph {
+  var graph = Graph.new()
+  shared = rng.below(3)
+  for day in 0..days {
+    graph.add(if shared == 2 and day > 0 { [day - 1] } else { [] })
+  }
+
+  per_day = 2 + rng.below(3)
+  balance = 1 + rng.below(per_day - 1)
+  offsets = List.filled_by(per_day, at => {
+    if at == 0 { List<Int>() } else if at == balance { [at, per_day] } else { [1 + rng.below(at)] }
+  })
+
+  for _ in 0..accounts {
+    for at in 0..days * per_day {
+      var inputs =
+        offsets[at % per_day].filter(back => back <= at).map(back => Size(graph.size() - back))
+      if shared > 0 and at % per_day == balance {
+        inputs.push(if shared == 1 { 0 } else { at / per_day })
+      }
+
+      rng.shuffle(edit inputs)
+      graph.add(inputs)
+    }
+  }
+
+  totals = rng.below(3)
+  for day in 0..if totals == 0 { 0 } else { days } {
+    var inputs =
+      List<Size>.filled_by(accounts, account => days + (account * days + day) * per_day + balance)
+    if totals == 2 and day > 0 { inputs.push(graph.size() - 1) }
+    graph.add(inputs)
+  }
+
+  graph
+}
+
+// The same graph, with each value added soon after its last input, as if they came day by day.
+fn as_they_arrive(graph: Graph) -> Graph {
+  var depths = List.filled(graph.size(), 0)
+  for value, inputs in graph.inputs {
+    depths[value] = inputs.map(input => depths[input] + 1).max() else 0
+  }
+
+  for value, dependents in reverse graph.dependents {
+    if dependents.map(dependent => depths[dependent] - 1).min() is some(latest)
+        and graph.inputs[value].is_empty() {
+      depths[value] = latest
+    }
+  }
+
+  var numbers = List<Size>.filled(graph.size(), 0), arrived = Graph.new()
+  for value in graph.in_order().sorted_by(value => depths[value]) {
+    numbers[value] = arrived.size()
+    arrived.add(graph.inputs[value].map(input => numbers[input]))
+  }
+
+  arrived
+}
+
+// How many times a wave comes to a value, if each of these origins goes with its neighbors.
+fn visits(graph: Graph, direction: Direction, origins: [Size]) -> Int {
+  var wave = Wave.new(graph, direction), count = 0
+  for batch in origins.chunks(batch_size) {
+    wave.start(graph, direction, batch)
+    while wave.advance(graph, direction) is not none { count += 1 }
+  }
+
+  count
+}
+
+// Each source is written, and each other value is read.
+fn busy_rates(graph: Graph, direction: Direction) -> List<F64> {
+  graph.inputs.map(inputs => if inputs.is_empty() == (direction == :to_dependents) {
+    1.0
+  } else {
+    0.0
+  })
+}
+
+test "ledgers of any kind take little more work day by day than account by account" {
+  for seed in 0..40 {
+    var rng = random.new(seed)
+    by_account = ledgers(edit rng, 2 + rng.below(30), 300)
+    by_day = as_they_arrive(by_account)
+    for direction in Direction.all {
+      rates = busy_rates(by_account, direction)
+      plain =
+        visits(by_account, direction, by_account.in_order().filter(value => rates[value] > 0.0))
+      for graph in [by_account, by_day] {
+        origins = find_origins(graph, busy_rates(graph, direction))
+        expect visits(graph, direction, origins) <= 2 * plain
+      }
+    }
+  }
+}
