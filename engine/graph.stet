@@ -58,6 +58,13 @@ pub fn Graph.in_order(self) -> List<Size> {
   sorted_by_key(List<Size>.filled_by(@size(), value => value), @ranks)
 }
 
+// Returns every value, before its neighbors in this direction.
+pub fn Graph.heading(self, direction: Direction) -> List<Size> {
+  var values = @in_order()
+  if direction == :to_inputs { values.reverse() }
+  values
+}
+
 // Puts values in the order of their keys.
 pub fn sorted_by_key(take values: List<Size>, keys: [Int]) -> List<Size> {
   proved require every value in values { value < keys.size }

@@ -4,6 +4,7 @@
 
 part lemmas/spread
 
+import ./batches { by_reach }
 import ./graph { Direction, Graph, reaches }
 import ./subsets { SubsetSums, batch_size, lookups_add_the_terms, picks }
 import ./sums { are_floats_of, float_sum, is_amount, sum_of_batches, sum_of_runs, sum_of_terms }
@@ -33,7 +34,7 @@ inline fn spread(graph: Graph, direction: Direction, rates: [F64]) -> List<F64> 
     identical(total, total_reaching(graph, direction, rates, value))
   }
 
-  origins = find_origins(graph, rates)
+  origins = find_origins(graph, direction, rates)
   var totals = List.filled(rates.size, 0.0), wave = Wave.new(graph, direction)
   for number in 0..origins.size.ceil_div(batch_size) {
     // Each total has the terms of the batches so far.
@@ -95,14 +96,13 @@ inline fn spread(graph: Graph, direction: Direction, rates: [F64]) -> List<F64> 
   totals
 }
 
-// Neighbors in rank tend to reach the same values, so they're best sent in the same batch.
-fn find_origins(graph: Graph, rates: [F64]) -> List<Size> {
+fn find_origins(graph: Graph, direction: Direction, rates: [F64]) -> List<Size> {
   require rates.size == graph.size()
-  claim result.size == with_a_rate(graph, rates).size and every at, origin in result {
-    origin == with_a_rate(graph, rates)[at] and origin < rates.size
+  claim result.size == with_a_rate(graph, direction, rates).size and every at, origin in result {
+    origin == with_a_rate(graph, direction, rates)[at] and origin < rates.size
   }
 
-  graph.in_order().filter(value => rates[value] > 0.0)
+  by_reach(graph, direction).filter(value => rates[value] > 0.0)
 }
 
 // The sum has one term for each origin that reaches the value, however many paths lead there.
@@ -112,14 +112,14 @@ pub spec fn total_reaching(graph: Graph, direction: Direction, rates: [F64], val
 
 // Each origin's rate if it reaches this value, and otherwise zero.
 spec fn arriving(graph: Graph, direction: Direction, rates: [F64], value: Int) -> [F64] {
-  with_a_rate(graph, rates)
+  with_a_rate(graph, direction, rates)
     .map(origin => if reaches(graph, direction, origin, value) { rates[origin] } else { 0.0 })
 }
 
-spec fn with_a_rate(graph: Graph, rates: [F64]) -> [Int] {
+spec fn with_a_rate(graph: Graph, direction: Direction, rates: [F64]) -> [Int] {
   claim every origin in result { 0 <= origin < rates.size and rates[origin] > 0.0 }
 
-  graph.by_rank().filter(value => (rates.get(value) else 0.0) > 0.0)
+  by_reach(graph, direction).filter(value => (rates.get(value) else 0.0) > 0.0)
 }
 
 // With whole numbers nothing is rounded, so a total is the ordinary sum over all that reach the
@@ -136,11 +136,11 @@ pub proof fn each_counts_once(
     == F64(range_list(0, counts.size)
       .sum(origin => if reaches(graph, direction, origin, value) { counts[origin] } else { 0 }))
 
-  spec parts =
-    with_a_rate(graph, rates).map(origin => count_reaching(graph, direction, counts, origin, value))
-  origins_have_every_count(graph, direction, rates, counts, value, graph.by_rank())
+  spec parts = with_a_rate(graph, direction, rates)
+    .map(origin => count_reaching(graph, direction, counts, origin, value))
+  origins_have_every_count(graph, direction, rates, counts, value, by_reach(graph, direction))
   permutation_sum(
-    graph.by_rank(),
+    by_reach(graph, direction),
     range_list(0, counts.size),
     origin => count_reaching(graph, direction, counts, origin, value),
   )

@@ -142,7 +142,7 @@ test "ledgers of any kind take little more work day by day than account by accou
       plain =
         visits(by_account, direction, by_account.in_order().filter(value => rates[value] > 0.0))
       for graph in [by_account, by_day] {
-        origins = find_origins(graph, busy_rates(graph, direction))
+        origins = find_origins(graph, direction, busy_rates(graph, direction))
         expect visits(graph, direction, origins) <= 2 * plain
       }
     }

@@ -3,8 +3,14 @@
 part of spread
 
 // These are the origins in the batch with this number.
-spec fn is_batch(graph: Graph, rates: [F64], number: Int, batch: [Size]) -> Bool {
-  origins = with_a_rate(graph, rates)
+spec fn is_batch(
+  graph: Graph,
+  direction: Direction,
+  rates: [F64],
+  number: Int,
+  batch: [Size],
+) -> Bool {
+  origins = with_a_rate(graph, direction, rates)
   number >= 0
     and batch.size == min(64, origins.size - 64 * number)
     and every bit in 0..batch.size { batch[bit] == origins[64 * number + bit] }
@@ -30,7 +36,7 @@ proof fn bits_pick_the_terms(
   value: Int,
   bits: u64,
 ) {
-  require is_batch(graph, rates, number, batch), batch_rates.size == batch.size
+  require is_batch(graph, direction, rates, number, batch), batch_rates.size == batch.size
   require every bit in 0..batch.size { identical(batch_rates[bit], rates.get(batch[bit]) else 0.0) }
   require every bit in 0..64 {
     has_bit(bits, bit) == is_reached(graph, direction, batch, bit, value)
@@ -48,7 +54,7 @@ proof fn batch_adds_nothing(
   batch: [Size],
   value: Int,
 ) {
-  require is_batch(graph, rates, number, batch)
+  require is_batch(graph, direction, rates, number, batch)
   require every bit in 0..64 { not is_reached(graph, direction, batch, bit, value) }
 
   spec terms = arriving(graph, direction, rates, value)

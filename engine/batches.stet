@@ -1,0 +1,57 @@
+// Chooses which origins share a wave. A wave goes wherever any of its origins leads, so 64 from one
+// chain cost no more than the first does, while 64 from separate chains cost 64 times as much. The
+// order of adding says nothing about which is which, so this goes by the edges.
+
+import ./graph { Direction, Graph, sorted_by_key }
+
+// Returns every value, in an order in which those near each other tend to reach the same values.
+// Any order would give the same rates, apart from rounding.
+pub fn by_reach(graph: Graph, direction: Direction) -> List<Size> {
+  claim never panics
+  claim terminates
+  claim is_permutation(result, range_list(0, graph.size()))
+
+  // One origin that reaches far more than the rest of its batch would make them all as slow. Its
+  // paths bound what it reaches, so the values go by the scale of those first.
+  forest = Forest.new(graph, direction)
+  scales = forest.paths.map(paths => min(paths, F64(graph.size())).log2().to_int_clamped(0, 63))
+  values = List<Size>.filled_by(graph.size(), value => value)
+  sorted_by_key(sorted_by_key(values, forest.places()), scales)
+}
+
+// Each value hangs from the neighbor that has the most paths leading on from it, and so reaches all
+// that the neighbor does. A depth-first walk of that forest goes along one chain at a time.
+type Forest {
+  // These may grow to infinity, which only makes for ties.
+  paths: List<F64>,
+  // The walk, as a linked list.
+  first: Size?,
+  next: List<Size?>,
+}
+
+fn Forest.new(graph: Graph, direction: Direction) -> Forest {
+  var paths = List.filled(graph.size(), 1.0)
+  var first: Size? = none, next = List<Size?>.filled(graph.size(), none)
+  for value in reverse graph.heading(direction) {
+    neighbors = graph.neighbors(direction, value)
+    for neighbor in neighbors { paths[value] += paths[neighbor] }
+    next[value] = match neighbors.max_by(neighbor => paths[neighbor]) {
+      some(parent) => replace(edit next[parent], value)
+      none => replace(edit first, value)
+    }
+  }
+
+  Forest { paths, first, next }
+}
+
+// Each value's place in the walk.
+fn Forest.places(self) -> List<Int> {
+  var places = List.filled(@next.size, 0), walker = @first
+  for place in 0..@next.size {
+    value = walker else break
+    places[value] = place
+    walker = @next[value]
+  }
+
+  places
+}
