@@ -2,6 +2,7 @@
 // are copied out in that order, so that a wave is as quick however the values are numbered.
 
 import ./graph { Direction, Graph }
+import ./layout { laid_out }
 
 pub type Turns {
   // Whose each turn is, and each value's turn.
@@ -15,8 +16,7 @@ pub type Turns {
 pub fn Turns.new(graph: Graph, direction: Direction) -> Turns {
   claim result.suit(graph, direction)
 
-  var values = graph.in_order(), of = List<Size>.filled(graph.size(), 0)
-  if direction == :to_inputs { values.reverse() }
+  var values = laid_out(graph, direction), of = List<Size>.filled(graph.size(), 0)
   for turn, value in values {
     invariant of.size == graph.size() and every done in 0..turn { of[values[done]] == done }
 
