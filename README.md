@@ -240,6 +240,8 @@ only measured, and REVIEWS.md has a graph of 100,000 values whose plan takes two
 - A plan switches a value that has been watched for less than `warm_up` only to eager, and only if one
   that has been watched for that long depends on it.
 - Each step switches a different value, to the mode that it isn't in.
+- The steps are in the order above: each is the one that you reach by starting from the best unlisted
+  step, and going on to the best unlisted one that it waits for, until there's none.
 - `plan` fails only if a Duration can't hold some value's price, or the saving of the best plan. The
   problem is then `too_costly`. A limit makes no difference to whether it fails.
 - A plan never has more steps than its limit. They're the first steps of the full plan, and if that

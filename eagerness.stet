@@ -4,7 +4,7 @@
 pub module
 
 import ./engine/decide {
-  Price, is_cheapest, is_longest_paying_start, saved_by, saves_too_much, spent_on,
+  Price, is_cheapest, is_in_order, is_longest_paying_start, saved_by, saves_too_much, spent_on,
 }
 import ./engine/edits { Edit, could_keep_pins, modes_for }
 import ./engine/fading
@@ -492,6 +492,10 @@ pub fn Planner.plan(self, now: MonotonicTime, limit: Limit? = none) -> Plan fail
   claim if succeeds { @adds_up(result, now) }
   claim if succeeds and limit is none { @is_best(result, now) }
   claim if succeeds { is_direct(@graph.modes, @switches(result.steps)) }
+
+  claim if succeeds and limit is none {
+    is_in_order(@graph, @predicted_prices(now), @serials, @switches(result.steps))
+  }
 
   // These are the full plan's first steps, and no more are left off than have to be, for the rest
   // to fit and to pay.

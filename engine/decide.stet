@@ -2,9 +2,9 @@
 
 part lemmas/decide
 
-import ./agenda { best_first }
+import ./agenda { Priority, best_first, goes_by_priority }
 import ./cut { minimum_cut }
-import ./graph { Graph, Mode, Switch, sorted_by_key }
+import ./graph { Graph, Mode, Switch }
 import ./order { after, flipped, is_direct }
 import ./pins { is_allowed_order }
 import ./verify { gained, is_best, is_candidate, share }
@@ -55,6 +55,7 @@ pub fn decide(graph: Graph, is_held: [Bool], prices: [Price], serials: [Int]) ->
         == switching_cost(prices, graph.modes, after(graph.modes, result.switches))
   }
 
+  claim if succeeds { is_in_order(graph, prices, serials, result.switches) }
   claim if succeeds { no_start_saves_more(prices, graph.modes, result.switches) } by {
     stopping_early_saves_no_more(graph, is_held, prices, result.switches)
   }
@@ -88,21 +89,21 @@ pub fn decide(graph: Graph, is_held: [Bool], prices: [Price], serials: [Int]) ->
   proof staying_is_free(prices, graph.modes)
   if saving > max_micros { fail TooCostly {} }
   Decision {
-    switches: best_first(graph, by_gain(values, graph.modes, prices, serials)),
+    switches: best_first(graph, values, priorities(graph.modes, prices, serials)),
     saving: Int(saving),
     switching_cost: Int(switching),
   }
 }
 
-// Sorts values by what their own switch saves less what it costs, greatest first, and then by
-// serial.
-fn by_gain(take values: List<Size>, modes: [Mode], prices: [Price], serials: [Int]) -> List<Size> {
-  losses = List.filled_by(prices.size, value => {
-    price = prices[value]
-    price.of(modes[value].other) + price.switching - price.of(modes[value])
-  })
+// The greatest gain goes first, and among equal gains the value that was added first.
+fn priorities(modes: [Mode], prices: [Price], serials: [Int]) -> List<Priority> {
+  require modes.size == prices.size, serials.size == prices.size
+  claim result == by_gain(modes, prices, serials)
 
-  sorted_by_key(sorted_by_key(values, serials), losses)
+  List.filled_by(prices.size, value => {
+    price = prices[value]
+    (price.of(modes[value].other) + price.switching - price.of(modes[value]), serials[value])
+  })
 }
 
 // Returns as many of a decision's first switches as are within the limit and pay for themselves
@@ -216,6 +217,25 @@ pub spec fn is_no_worse(prices: [Price], from: [Mode], modes: [Mode], rival: [Mo
   ours = running_cost(prices, modes) + switching_cost(prices, from, modes)
   theirs = running_cost(prices, rival) + switching_cost(prices, from, rival)
   ours < theirs or (ours == theirs and switch_count(from, modes) <= switch_count(from, rival))
+}
+
+// The switches go by gain, each just after those that it waits for.
+pub spec fn is_in_order(graph: Graph, prices: [Price], serials: [Int], switches: [Switch]) -> Bool {
+  goes_by_priority(
+    graph,
+    by_gain(graph.modes, prices, serials),
+    after(graph.modes, switches),
+    switches,
+  )
+}
+
+spec fn by_gain(modes: [Mode], prices: [Price], serials: [Int]) -> [(Int, Int)] {
+  range_list(0, prices.size).map(value => {
+    price = prices[value]
+    eager_saves = price.on_demand - price.eager
+    saving = if modes.get(value) == :on_demand { eager_saves } else { -eager_saves }
+    (-(saving - price.switching), serials.get(value) else 0)
+  })
 }
 
 // It says what its own switches save and cost.
