@@ -28,12 +28,19 @@ type Forest {
   first: Size?,
   next: List<Size?>,
 }
+  claim is_below(@first, @next.size) and every value in @next { is_below(value, @next.size) }
 
 fn Forest.new(graph: Graph, direction: Direction) -> Forest {
+  claim result.paths.size == graph.size() and result.next.size == graph.size()
+
   var paths = List.filled(graph.size(), 1.0)
   var first: Size? = none, next = List<Size?>.filled(graph.size(), none)
   for value in reverse graph.heading(direction) {
+    invariant paths.size == graph.size() and next.size == graph.size()
+    invariant is_below(first, next.size) and every each in next { is_below(each, next.size) }
+
     neighbors = graph.neighbors(direction, value)
+    prove every neighbor in neighbors { neighbor < graph.size() }
     for neighbor in neighbors { paths[value] += paths[neighbor] }
     next[value] = match neighbors.max_by(neighbor => paths[neighbor]) {
       some(parent) => replace(edit next[parent], value)
@@ -48,6 +55,8 @@ fn Forest.new(graph: Graph, direction: Direction) -> Forest {
 fn Forest.places(self) -> List<Int> {
   var places = List.filled(@next.size, 0), walker = @first
   for place in 0..@next.size {
+    invariant is_below(walker, @next.size)
+
     value = walker else break
     places[value] = place
     walker = @next[value]
@@ -55,3 +64,5 @@ fn Forest.places(self) -> List<Int> {
 
   places
 }
+
+spec fn is_below(value: Size?, size: Int) -> Bool { (value else -1) < size }

@@ -60,6 +60,8 @@ pub fn Graph.in_order(self) -> List<Size> {
 
 // Returns every value, before its neighbors in this direction.
 pub fn Graph.heading(self, direction: Direction) -> List<Size> {
+  claim @is_heading(direction, result)
+
   var values = @in_order()
   if direction == :to_inputs { values.reverse() }
   values
@@ -280,6 +282,17 @@ pub spec fn Graph.by_rank(self) -> [Int] {
   }
 
   by_key(range_list(0, @size()), @ranks)
+}
+
+// Every value comes once, and before its neighbors in this direction.
+pub spec fn Graph.is_heading(self, direction: Direction, values: [Size]) -> Bool {
+  values.size == @size()
+    and values.all_distinct(value => value)
+    and (every value: Size { values.has(value) == (value < @size()) })
+    and every at, value in values {
+      value < @size()
+        and every earlier in 0..=at { not @neighbors(direction, value).has(values[earlier]) }
+    }
 }
 
 pub spec fn Graph.is_beyond(self, direction: Direction, value: Size, other: Size) -> Bool {

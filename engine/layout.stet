@@ -2,7 +2,7 @@
 // but a wave is about twice as quick if the values that it visits are close together in memory.
 
 import random
-import ./graph { Direction, Graph, sorted_by_key }
+import ./graph { Direction, Graph }
 
 // About one value in this many is a landmark.
 const spacing = 64
@@ -16,15 +16,21 @@ const no_landmark = 65_535
 // Returns every value, before its neighbors, and with those that reach the same landmarks together.
 // The seed is fixed, so the same graph always gives the same order.
 pub fn laid_out(graph: Graph, direction: Direction) -> List<Size> {
+  claim graph.is_heading(direction, result)
+
   values = graph.heading(direction)
   var keys = List.filled(graph.size(), 0), rng = random.new(0)
   for _ in 0..draws {
+    invariant never_fall(graph, direction, keys)
+
     lowest = lowest_landmarks(graph, direction, values, edit rng)
-    for value, edit key in keys { key = key * (no_landmark + 1) + lowest[value] }
+    keys = List.filled_by(graph.size(), value => keys[value] * (no_landmark + 1) + lowest[value])
   }
 
-  // No value's key is above a neighbor's, and a tie keeps the order that it had.
-  sorted_by_key(values, keys)
+  var sorted = copy values
+  sorted.sort_by_int(value => keys[value])
+  proof stable_sort_keeps_the_heading(graph, direction, values, keys, sorted)
+  sorted
 }
 
 // Draws some landmarks, and returns the lowest number that each value reaches.
@@ -34,13 +40,52 @@ fn lowest_landmarks(
   values: [Size],
   edit rng: random.Rng,
 ) -> List<Int> {
+  proved require graph.is_heading(direction, values)
+  claim never_fall(graph, direction, result)
+
   var lowest = List.filled(graph.size(), no_landmark)
   for _ in 0..graph.size() / spacing { lowest[rng.below(graph.size())] = rng.below(no_landmark) }
-  for value in reverse values {
-    for neighbor in graph.neighbors(direction, value) {
-      lowest[value] = min(lowest[value], lowest[neighbor])
+  for at, value in reverse values {
+    invariant lowest.size == graph.size() and every done in at..values.size {
+      every neighbor in graph.neighbors(direction, values[done]) {
+        lowest[values[done]] <= lowest[neighbor]
+      }
     }
+
+    neighbors = graph.neighbors(direction, value)
+    var least = lowest[value]
+    for place, neighbor in neighbors {
+      invariant every each in neighbors[..place] { least <= lowest[each] }
+
+      least = min(least, lowest[neighbor])
+    }
+
+    prove every done in at..values.size { not graph.neighbors(direction, values[done]).has(value) }
+    lowest[value] = least
   }
 
   lowest
+}
+
+// No value's key is above a neighbor's.
+spec fn never_fall(graph: Graph, direction: Direction, keys: [Int]) -> Bool {
+  keys.size == graph.size() and every value in 0..graph.size() {
+    every neighbor in graph.neighbors(direction, value) {
+      neighbor < keys.size and keys[value] <= keys[neighbor]
+    }
+  }
+}
+
+// A neighbor either has a higher key, or ties and stays later.
+proof fn stable_sort_keeps_the_heading(
+  graph: Graph,
+  direction: Direction,
+  values: [Size],
+  keys: [Int],
+  sorted: [Size],
+) {
+  require graph.is_heading(direction, values), never_fall(graph, direction, keys)
+  require sorted.sorted((a, b) => (keys.get(a) else 0) < (keys.get(b) else 0))
+  require keeps_ties(sorted, values, (a, b) => (keys.get(a) else 0) < (keys.get(b) else 0))
+  claim graph.is_heading(direction, sorted)
 }

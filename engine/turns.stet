@@ -49,7 +49,7 @@ pub inline fn Turns.targets_of(self, turn: Size) -> [Size] {
   @targets[@starts[turn]..@starts[turn + 1]]
 }
 
-// Each value has one turn, those beyond it have later ones, and the edges are the graph's.
+// Each value has one turn, its neighbors have later ones, and the edges are the graph's.
 pub spec fn Turns.suit(self, graph: Graph, direction: Direction) -> Bool {
   is_schedule(graph, direction, @values, @of)
     and @starts.size == graph.size() + 1
@@ -64,8 +64,8 @@ spec fn is_schedule(graph: Graph, direction: Direction, values: [Size], of: [Siz
     and (every turn, value in values { value < graph.size() and of[value] == turn })
     and (every value, turn in of { turn < graph.size() and values[turn] == value })
     and every value in 0..graph.size() {
-      every other in 0..graph.size() {
-        not graph.is_beyond(direction, other, value) or of[value] < of[other]
+      every other in graph.neighbors(direction, value) {
+        other < graph.size() and of[value] < of[other]
       }
     }
 }

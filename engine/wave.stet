@@ -3,7 +3,7 @@
 part lemmas/wave
 
 import bitset { BitSet }
-import ./graph { Direction, Graph, reaches }
+import ./graph { Direction, Graph, depends_by_a_dependent, reaches }
 import ./turns { Turns }
 
 pub type Wave {

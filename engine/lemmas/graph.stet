@@ -24,6 +24,21 @@ proof fn depends_on_its_inputs(graph: Graph, value: Size, other: Size) {
   }
 }
 
+// `depends_on` follows a chain from one end. This follows it from the other.
+pub proof fn depends_by_a_dependent(graph: Graph, value: Size, other: Size) {
+  require value < graph.size(), other < graph.size()
+  decreases graph.ranks[value] - graph.min_rank
+  claim (value != other and graph.depends_on(value, other))
+    == any dependent in graph.dependents[other] { graph.depends_on(value, dependent) }
+
+  prove every input in graph.inputs[value] {
+    (input != other and graph.depends_on(input, other))
+      == any dependent in graph.dependents[other] { graph.depends_on(input, dependent) }
+  } by {
+    depends_by_a_dependent(graph, input, other)
+  }
+}
+
 // A set that no edge leads out of has all that its members reach.
 pub proof fn closed_set_has_the_chain(
   graph: Graph,

@@ -10,9 +10,9 @@ proof fn first_in_turn_is_delivered(
   value: Size,
 ) {
   require value < graph.size(), before.bits.size == graph.size(), after.bits.size == graph.size()
-  require before.held(value) != 0
+  require before.held(value) != 0, before.turns.suit(graph, direction)
   require every other in 0..graph.size() {
-    before.held(other) == 0 or not graph.is_beyond(direction, value, other)
+    before.held(other) == 0 or before.turns.of[value] <= before.turns.of[other]
   }
 
   require every other in 0..graph.size() {
@@ -31,6 +31,9 @@ proof fn first_in_turn_is_delivered(
   // Whatever else holds bits comes later, so none of those can get here.
   prove every other in 0..graph.size() {
     before.held(other) == 0 or other == value or not reaches(graph, direction, other, value)
+  } by {
+    turns_rise_along_a_chain(graph, direction, before.turns, other, value)
+    turns_rise_along_a_chain(graph, direction, before.turns, value, other)
   }
 
   prove every other in 0..graph.size() {
@@ -55,17 +58,25 @@ proof fn reaches_by_a_target(graph: Graph, direction: Direction, origin: Size, v
   if direction == :to_dependents { depends_by_a_dependent(graph, value, origin) }
 }
 
-// `depends_on` follows a chain from one end. This follows it from the other.
-proof fn depends_by_a_dependent(graph: Graph, value: Size, other: Size) {
-  require value < graph.size(), other < graph.size()
+proof fn turns_rise_along_a_chain(
+  graph: Graph,
+  direction: Direction,
+  turns: Turns,
+  value: Size,
+  other: Size,
+) {
+  require turns.suit(graph, direction), value < graph.size(), other < graph.size()
   decreases graph.ranks[value] - graph.min_rank
-  claim (value != other and graph.depends_on(value, other))
-    == any dependent in graph.dependents[other] { graph.depends_on(value, dependent) }
+  claim if value != other and graph.depends_on(value, other) {
+    if direction == :to_inputs {
+      turns.of[value] < turns.of[other]
+    } else {
+      turns.of[other] < turns.of[value]
+    }
+  }
 
-  prove every input in graph.inputs[value] {
-    (input != other and graph.depends_on(input, other))
-      == any dependent in graph.dependents[other] { graph.depends_on(input, dependent) }
-  } by {
-    depends_by_a_dependent(graph, input, other)
+  if value != other
+      and graph.inputs[value].first_where(input => graph.depends_on(input, other)) is some(next) {
+    turns_rise_along_a_chain(graph, direction, turns, next, other)
   }
 }
