@@ -31,8 +31,10 @@ pub fn best_first(graph: Graph, values: [Size], priorities: [Priority]) -> List<
   var queues: List<List<Size>> = [best_last(values, is_left, priorities)]
   loop {
     invariant are_taken(graph, priorities, target, switches, is_left)
-    invariant is_path(graph, priorities, is_left, path) and descends(graph, path)
     invariant are_queues(graph, priorities, is_left, path, queues)
+
+    // The path is the one that the claim asks for, and taking its last value leaves the rest so.
+    invariant is_path(graph, priorities, is_left, path) and descends(graph, path)
 
     if queues[path.size].last() is some(next) {
       if is_left[next] {

@@ -36,9 +36,6 @@ fn Forest.new(graph: Graph, direction: Direction) -> Forest {
   var paths = List.filled(graph.size(), 1.0)
   var first: Size? = none, next = List<Size?>.filled(graph.size(), none)
   for value in reverse graph.heading(direction) {
-    invariant paths.size == graph.size() and next.size == graph.size()
-    invariant is_below(first, next.size) and every each in next { is_below(each, next.size) }
-
     neighbors = graph.neighbors(direction, value)
     prove every neighbor in neighbors { neighbor < graph.size() }
     for neighbor in neighbors { paths[value] += paths[neighbor] }
@@ -55,8 +52,6 @@ fn Forest.new(graph: Graph, direction: Direction) -> Forest {
 fn Forest.places(self) -> List<Int> {
   var places = List.filled(@next.size, 0), walker = @first
   for place in 0..@next.size {
-    invariant is_below(walker, @next.size)
-
     value = walker else break
     places[value] = place
     walker = @next[value]

@@ -67,7 +67,6 @@ pub fn decide(graph: Graph, is_held: [Bool], prices: [Price], serials: [Int]) ->
       values.has(other) == (other < value and target[other] != graph.modes[other])
     }
 
-    invariant values.all_distinct(each => each)
     invariant values.size == switch_count(graph.modes[..value], target)
     invariant saving
       == running_cost(prices[..value], graph.modes) - running_cost(prices[..value], target)

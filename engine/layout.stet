@@ -21,6 +21,7 @@ pub fn laid_out(graph: Graph, direction: Direction) -> List<Size> {
   values = graph.heading(direction)
   var keys = List.filled(graph.size(), 0), rng = random.new(0)
   for _ in 0..draws {
+    // A value reaches every landmark that its neighbors do.
     invariant never_fall(graph, direction, keys)
 
     lowest = lowest_landmarks(graph, direction, values, edit rng)
@@ -60,7 +61,6 @@ fn lowest_landmarks(
       least = min(least, lowest[neighbor])
     }
 
-    prove every done in at..values.size { not graph.neighbors(direction, values[done]).has(value) }
     lowest[value] = least
   }
 

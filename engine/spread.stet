@@ -68,7 +68,6 @@ inline fn spread(graph: Graph, direction: Direction, rates: [F64]) -> List<F64> 
       }
 
       prove not visited.has(value)
-      proof bits_pick_the_terms(graph, direction, rates, number, batch, batch_rates, value, bits)
       proof lookups_add_the_terms(
         table,
         bits,

@@ -29,14 +29,8 @@ pub fn Turns.new(graph: Graph, direction: Direction) -> Turns {
   for turn, value in values {
     invariant starts.size == turn + 1 and starts[turn] == targets.size
 
-    spec before = targets
     neighbors = graph.neighbors(direction, value)
-    for at, neighbor in neighbors {
-      invariant before.is_prefix_of(targets)
-        and has_run(targets, before.size, targets.size, neighbors[..at], of)
-
-      targets.push(of[neighbor])
-    }
+    for neighbor in neighbors { targets.push(of[neighbor]) }
 
     starts.push(targets.size)
   }

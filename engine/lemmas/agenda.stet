@@ -110,9 +110,7 @@ proof fn end_of_path_is_taken(
   claim is_path(graph, priorities, rest, path[..path.size - 1])
 
   prove is_sound(graph.inputs, after(graph.modes, switches[..switches.size]))
-  prove comes_next(graph, priorities, is_left, value)
   prove is_sound(graph.inputs, after(graph.modes, more))
-  prove rest == differing(after(graph.modes, more), target)
   prove is_safe_order(graph.inputs, graph.modes, more)
   prove goes_by_priority(graph, priorities, target, more)
 }

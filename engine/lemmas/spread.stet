@@ -26,25 +26,6 @@ spec fn is_reached(
   0 <= bit < batch.size and reaches(graph, direction, batch[bit], value)
 }
 
-proof fn bits_pick_the_terms(
-  graph: Graph,
-  direction: Direction,
-  rates: [F64],
-  number: Int,
-  batch: [Size],
-  batch_rates: [F64],
-  value: Int,
-  bits: u64,
-) {
-  require is_batch(graph, direction, rates, number, batch), batch_rates.size == batch.size
-  require every bit in 0..batch.size { identical(batch_rates[bit], rates.get(batch[bit]) else 0.0) }
-  require every bit in 0..64 {
-    has_bit(bits, bit) == is_reached(graph, direction, batch, bit, value)
-  }
-
-  claim picks(bits, batch_rates, arriving(graph, direction, rates, value), 64 * number)
-}
-
 // The wave never visits a value that none of the batch reaches.
 proof fn batch_adds_nothing(
   graph: Graph,

@@ -33,7 +33,6 @@ proof fn first_in_turn_is_delivered(
     before.held(other) == 0 or other == value or not reaches(graph, direction, other, value)
   } by {
     turns_rise_along_a_chain(graph, direction, before.turns, other, value)
-    turns_rise_along_a_chain(graph, direction, before.turns, value, other)
   }
 
   prove every other in 0..graph.size() {
