@@ -2,7 +2,7 @@
 // but a wave is about twice as quick if the values that it visits are close together in memory.
 
 import random
-import ./graph { Direction, Graph }
+import ./graph { Direction, Graph, by_key, sorted_by_key }
 
 // About one value in this many is a landmark.
 const spacing = 64
@@ -28,10 +28,8 @@ pub fn laid_out(graph: Graph, direction: Direction) -> List<Size> {
     keys = List.filled_by(graph.size(), value => keys[value] * (no_landmark + 1) + lowest[value])
   }
 
-  var sorted = copy values
-  sorted.sort_by_int(value => keys[value])
-  proof stable_sort_keeps_the_heading(graph, direction, values, keys, sorted)
-  sorted
+  proof stable_sort_keeps_the_heading(graph, direction, values, keys)
+  sorted_by_key(values, keys)
 }
 
 // Draws some landmarks, and returns the lowest number that each value reaches.
@@ -82,10 +80,7 @@ proof fn stable_sort_keeps_the_heading(
   direction: Direction,
   values: [Size],
   keys: [Int],
-  sorted: [Size],
 ) {
   require graph.is_heading(direction, values), never_fall(graph, direction, keys)
-  require sorted.sorted((a, b) => (keys.get(a) else 0) < (keys.get(b) else 0))
-  require keeps_ties(sorted, values, (a, b) => (keys.get(a) else 0) < (keys.get(b) else 0))
-  claim graph.is_heading(direction, sorted)
+  claim graph.is_heading(direction, by_key(values, keys))
 }

@@ -6,7 +6,7 @@ part lemmas/spread
 
 import ./batches { by_reach }
 import ./graph { Direction, Graph, reaches }
-import ./subsets { SubsetSums, batch_size, lookups_add_the_terms, picks }
+import ./subsets { SubsetSums, batch_size, lookups_add_the_terms }
 import ./sums { are_floats_of, float_sum, is_amount, sum_of_batches, sum_of_runs, sum_of_terms }
 import ./wave { Wave }
 
