@@ -50,14 +50,21 @@ test "it agrees with a search from each value, across several batches" (size: u8
   expect to_inputs(mixed, mixed_rates) == samples.renumbered(upstream, numbers)
 }
 
+// How many days back a daily value looks, as a running total or a moving average does.
+fn any_window(edit rng: random.Rng) -> Int { [0, 1, 2, 7][rng.below(4)] }
+
+// Each is listed three times, so the number of paths through such values soon passes any other.
+fn latest(graph: Graph, count: Int) -> List<Size> {
+  List.filled_by(3 * count, at => graph.size() - 1 - at / 3)
+}
+
 // Separate accounts, with the same few values for each day. Those take inputs from that day and the
 // day before, and perhaps from something that all the accounts share. There may be a daily total.
 fn ledgers(edit rng: random.Rng, accounts: Size, days: Size) -> Graph {
   var graph = Graph.new()
   shared = rng.below(3)
-  for day in 0..days {
-    graph.add(if shared == 2 and day > 0 { [day - 1] } else { [] })
-  }
+  shared_window = any_window(edit rng)
+  for day in 0..days { graph.add(latest(graph, min(day, shared_window))) }
 
   per_day = 2 + rng.below(3)
   balance = 1 + rng.below(per_day - 1)
@@ -78,11 +85,11 @@ fn ledgers(edit rng: random.Rng, accounts: Size, days: Size) -> Graph {
     }
   }
 
-  totals = rng.below(3)
-  for day in 0..if totals == 0 { 0 } else { days } {
+  total_window = any_window(edit rng)
+  for day in 0..if rng.chance(0.7) { days } else { 0 } {
     var inputs =
       List<Size>.filled_by(accounts, account => days + (account * days + day) * per_day + balance)
-    if totals == 2 and day > 0 { inputs.push(graph.size() - 1) }
+    inputs.append(latest(graph, min(day, total_window)))
     graph.add(inputs)
   }
 
