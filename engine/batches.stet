@@ -11,19 +11,19 @@ pub fn by_reach(graph: Graph, direction: Direction) -> List<Size> {
   claim terminates
   claim is_permutation(result, range_list(0, graph.size()))
 
-  // One origin that reaches far more than the rest of its batch would make them all as slow. Its
-  // paths bound what it reaches, so the values go by the scale of those first.
+  // One origin that reaches far more than the rest of its batch would make them all as slow, so
+  // the values go by the scale of their reach first.
   forest = Forest.new(graph, direction)
-  scales = forest.paths.map(paths => min(paths, F64(graph.size())).log2().to_int_clamped(0, 63))
+  scales = forest.reaches.map(reach => reach.bit_width())
   values = List<Size>.filled_by(graph.size(), value => value)
   sorted_by_key(sorted_by_key(values, forest.places()), scales)
 }
 
-// Each value hangs from the neighbor that has the most paths leading on from it, and so reaches all
-// that the neighbor does. A depth-first walk of that forest goes along one chain at a time.
+// Each value hangs from the neighbor that seems to reach the most, and reaches all that it does. A
+// depth-first walk of that forest goes along one chain at a time.
 type Forest {
-  // These may grow to infinity, which only makes for ties.
-  paths: List<F64>,
+  // Each value reaches no more values than it has paths, or than there are.
+  reaches: List<Size>,
   // The walk, as a linked list.
   first: Size?,
   next: List<Size?>,
@@ -31,21 +31,29 @@ type Forest {
   claim is_below(@first, @next.size) and every value in @next { is_below(value, @next.size) }
 
 fn Forest.new(graph: Graph, direction: Direction) -> Forest {
-  claim result.paths.size == graph.size() and result.next.size == graph.size()
+  claim result.reaches.size == graph.size() and result.next.size == graph.size()
 
-  var paths = List.filled(graph.size(), 1.0)
+  // A tie goes to the neighbor that fewer values share, since a shared one would mix their chains.
+  sharing = List.filled_by(
+    graph.size(),
+    value => graph.neighbors(direction.opposite, value).size.bit_width(),
+  )
+  var reaches = List<Size>.filled(graph.size(), 1)
   var first: Size? = none, next = List<Size?>.filled(graph.size(), none)
   for value in reverse graph.heading(direction) {
     neighbors = graph.neighbors(direction, value)
     prove every neighbor in neighbors { neighbor < graph.size() }
-    for neighbor in neighbors { paths[value] += paths[neighbor] }
-    next[value] = match neighbors.max_by(neighbor => paths[neighbor]) {
+    for neighbor in neighbors {
+      reaches[value] = min(reaches[value] + reaches[neighbor], graph.size())
+    }
+
+    next[value] = match neighbors.max_by(neighbor => (reaches[neighbor], -sharing[neighbor])) {
       some(parent) => replace(edit next[parent], value)
       none => replace(edit first, value)
     }
   }
 
-  Forest { paths, first, next }
+  Forest { reaches, first, next }
 }
 
 // Each value's place in the walk.

@@ -9,7 +9,10 @@ pub table Mode | other: Mode {
   on_demand    | :eager
 }
 
-pub type Direction = to_dependents | to_inputs
+pub table Direction | opposite: Direction {
+  to_dependents     | :to_inputs
+  to_inputs         | :to_dependents
+}
 
 // Puts one value in a mode.
 pub data Switch { value: Size, to: Mode }
