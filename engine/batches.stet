@@ -4,6 +4,9 @@
 
 import ./graph { Direction, Graph, sorted_by_key }
 
+// Following this many paths for each value takes about as long as finding a better order would.
+const few_paths = 16
+
 // Returns every value, in an order in which those near each other tend to reach the same values.
 // Any order would give the same rates, apart from rounding.
 pub fn by_reach(graph: Graph, direction: Direction) -> List<Size> {
@@ -11,12 +14,35 @@ pub fn by_reach(graph: Graph, direction: Direction) -> List<Size> {
   claim terminates
   claim is_permutation(result, range_list(0, graph.size()))
 
+  heading = graph.heading(direction)
+  values = List<Size>.filled_by(graph.size(), value => value)
+  if is_shallow(graph, direction, heading) { return values }
+
   // One origin that reaches far more than the rest of its batch would make them all as slow, so
   // the values go by the scale of their reach first.
-  forest = Forest.new(graph, direction)
+  forest = Forest.new(graph, direction, heading)
   scales = forest.reaches.map(reach => reach.bit_width())
-  values = List<Size>.filled_by(graph.size(), value => value)
   sorted_by_key(sorted_by_key(values, forest.places()), scales)
+}
+
+// Whether the graph has so few paths that its waves are quick in any order.
+pub fn is_shallow(graph: Graph, direction: Direction, heading: [Size]) -> Bool {
+  proved require graph.is_heading(direction, heading)
+
+  var paths = List<Size>.filled(graph.size(), 1), spare: Size = few_paths * graph.size()
+  for value in reverse heading {
+    neighbors = graph.neighbors(direction, value)
+    prove every neighbor in neighbors { neighbor < graph.size() }
+    for neighbor in neighbors {
+      invariant every each in paths { each + spare <= few_paths * graph.size() + 1 }
+
+      if paths[neighbor] > spare { return false }
+      spare -= paths[neighbor]
+      paths[value] += paths[neighbor]
+    }
+  }
+
+  true
 }
 
 // Each value hangs from the neighbor that seems to reach the most, and reaches all that it does. A
@@ -30,7 +56,8 @@ type Forest {
 }
   claim is_below(@first, @next.size) and every value in @next { is_below(value, @next.size) }
 
-fn Forest.new(graph: Graph, direction: Direction) -> Forest {
+fn Forest.new(graph: Graph, direction: Direction, heading: [Size]) -> Forest {
+  proved require graph.is_heading(direction, heading)
   claim result.reaches.size == graph.size() and result.next.size == graph.size()
 
   // A tie goes to the neighbor that fewer values share, since a shared one would mix their chains.
@@ -40,7 +67,7 @@ fn Forest.new(graph: Graph, direction: Direction) -> Forest {
   )
   var reaches = List<Size>.filled(graph.size(), 1)
   var first: Size? = none, next = List<Size?>.filled(graph.size(), none)
-  for value in reverse graph.heading(direction) {
+  for value in reverse heading {
     neighbors = graph.neighbors(direction, value)
     prove every neighbor in neighbors { neighbor < graph.size() }
     for neighbor in neighbors {

@@ -2,6 +2,7 @@
 // but a wave is about twice as quick if the values that it visits are close together in memory.
 
 import random
+import ./batches { is_shallow }
 import ./graph { Direction, Graph, by_key, sorted_by_key }
 
 // About one value in this many is a landmark.
@@ -19,6 +20,7 @@ pub fn laid_out(graph: Graph, direction: Direction) -> List<Size> {
   claim graph.is_heading(direction, result)
 
   values = graph.heading(direction)
+  if is_shallow(graph, direction, values) { return values }
   var keys = List.filled(graph.size(), 0), rng = random.new(0)
   for _ in 0..draws {
     // A value reaches every landmark that its neighbors do.
