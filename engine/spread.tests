@@ -68,8 +68,17 @@ fn ledgers(edit rng: random.Rng, accounts: Size, days: Size) -> Graph {
 
   per_day = 2 + rng.below(3)
   balance = 1 + rng.below(per_day - 1)
+
+  // Listing the day's entries many times stands for having many kinds of them.
+  entries = List.filled(if rng.chance(0.5) { 1 } else { 100 }, balance)
   offsets = List.filled_by(per_day, at => {
-    if at == 0 { List<Int>() } else if at == balance { [at, per_day] } else { [1 + rng.below(at)] }
+    if at == 0 {
+      List<Int>()
+    } else if at == balance {
+      entries + [per_day]
+    } else {
+      [1 + rng.below(at)]
+    }
   })
 
   for _ in 0..accounts {
