@@ -7,6 +7,9 @@ import ./graph { Direction, Graph, sorted_by_key }
 // Following this many paths for each value takes about as long as finding a better order would.
 const few_paths = 16
 
+// How many scrambled numbers each value has. With these, an estimate is off by about a third.
+const draws = 8
+
 // Returns every value, in an order in which those near each other tend to reach the same values.
 // Any order would give the same rates, apart from rounding.
 pub fn by_reach(graph: Graph, direction: Direction) -> List<Size> {
@@ -20,9 +23,9 @@ pub fn by_reach(graph: Graph, direction: Direction) -> List<Size> {
 
   // One origin that reaches far more than the rest of its batch would make them all as slow, so
   // the values go by the scale of their reach first.
-  forest = Forest.new(graph, direction, heading)
-  scales = forest.reaches.map(reach => reach.bit_width())
-  sorted_by_key(sorted_by_key(values, forest.places()), scales)
+  scarcity = scarcities(graph, direction, heading)
+  walk = sorted_by_key(values, places_in_walk(graph, direction, heading, scarcity))
+  sorted_by_key(walk, scarcity.map(each => each.bit_width()))
 }
 
 // Whether the graph has so few paths that its waves are quick in any order.
@@ -45,51 +48,75 @@ pub fn is_shallow(graph: Graph, direction: Direction, heading: [Size]) -> Bool {
   true
 }
 
-// Each value hangs from the neighbor that seems to reach the most, and reaches all that it does. A
-// depth-first walk of that forest goes along one chain at a time.
-type Forest {
-  // Each value reaches no more values than it has paths, or than there are.
-  reaches: List<Size>,
-  // The walk, as a linked list.
-  first: Size?,
-  next: List<Size?>,
-}
-  claim is_below(@first, @next.size) and every value in @next { is_below(value, @next.size) }
-
-fn Forest.new(graph: Graph, direction: Direction, heading: [Size]) -> Forest {
+// For each value, a number that's about inversely proportional to how many values it reaches. Every
+// value has some scrambled numbers, and this adds up the lowest in reach. A count of paths won't
+// do, since a moving average has far more of those than a much larger ledger has.
+fn scarcities(graph: Graph, direction: Direction, heading: [Size]) -> List<Size> {
   proved require graph.is_heading(direction, heading)
-  claim result.reaches.size == graph.size() and result.next.size == graph.size()
+  claim result.size == graph.size()
 
-  // A tie goes to the neighbor that fewer values share, since a shared one would mix their chains.
-  sharing = List.filled_by(
-    graph.size(),
-    value => graph.neighbors(direction.opposite, value).size.bit_width(),
-  )
-  var reaches = List<Size>.filled(graph.size(), 1)
-  var first: Size? = none, next = List<Size?>.filled(graph.size(), none)
+  var lowest = List.filled_by(graph.size(), value => scrambled(value))
   for value in reverse heading {
     neighbors = graph.neighbors(direction, value)
     prove every neighbor in neighbors { neighbor < graph.size() }
     for neighbor in neighbors {
-      reaches[value] = min(reaches[value] + reaches[neighbor], graph.size())
+      for at in 0..draws {
+        lowest[value][at] = min(lowest[value][at], lowest[neighbor][at])
+      }
     }
+  }
 
-    next[value] = match neighbors.max_by(neighbor => (reaches[neighbor], -sharing[neighbor])) {
+  lowest.map(numbers => Size(numbers.sum(number => Int(number))))
+}
+
+fn scrambled(value: Size) -> [u32; draws] {
+  var numbers = [u32(0); draws]
+  for at in 0..draws {
+    var number = (u32.wrap(value) *% draws +% u32(at)) *% 0x9e37_79b9
+    number = (number ^ (number >> 16)) *% 0x85eb_ca6b
+    numbers[at] = (number ^ (number >> 13)) *% 0xc2b2_ae35
+  }
+
+  numbers
+}
+
+// Each value hangs from the neighbor that seems to reach the most, and reaches all that it does.
+// Returns each one's place in a depth-first walk of that forest, which takes one chain at a time.
+fn places_in_walk(
+  graph: Graph,
+  direction: Direction,
+  heading: [Size],
+  scarcity: [Size],
+) -> List<Int> {
+  proved require graph.is_heading(direction, heading), scarcity.size == graph.size()
+  claim result.size == graph.size()
+
+  // A tie goes to the neighbor that fewer values lead to, since a shared one would mix their
+  // chains.
+  scarcity_behind = scarcities(graph, direction.opposite, graph.heading(direction.opposite))
+
+  // The walk is a linked list, in which each value is put just after its parent.
+  var first: Size? = none, next = List<Size?>.filled(graph.size(), none)
+  for value in reverse heading {
+    invariant next.size == graph.size()
+      and is_below(first, graph.size())
+      and every each in next { is_below(each, graph.size()) }
+
+    neighbors = graph.neighbors(direction, value)
+    prove every neighbor in neighbors { neighbor < graph.size() }
+    next[value] = match neighbors.min_by(
+      neighbor => (scarcity[neighbor], -scarcity_behind[neighbor])
+    ) {
       some(parent) => replace(edit next[parent], value)
       none => replace(edit first, value)
     }
   }
 
-  Forest { reaches, first, next }
-}
-
-// Each value's place in the walk.
-fn Forest.places(self) -> List<Int> {
-  var places = List.filled(@next.size, 0), walker = @first
-  for place in 0..@next.size {
+  var places = List.filled(graph.size(), 0), walker = first
+  for place in 0..graph.size() {
     value = walker else break
     places[value] = place
-    walker = @next[value]
+    walker = next[value]
   }
 
   places

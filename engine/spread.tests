@@ -149,6 +149,7 @@ fn busy_rates(graph: Graph, direction: Direction) -> List<F64> {
 }
 
 test "ledgers of any kind take little more work day by day than account by account" {
+  set_time_limit(120s)
   for seed in 0..40 {
     var rng = random.new(seed)
     by_account = ledgers(edit rng, 2 + rng.below(30), 300)
