@@ -121,6 +121,10 @@ Nothing else switches. It's refused for the first of these that applies:
 earliest value that has it as an input, else with `pinned`. Afterward the name is unknown, and adding
 it again makes a wholly new value.
 
+A removal also forgets the value's reads, so **short-lived readers hide their input's traffic**. If pages
+are added, read and soon removed, the value that they're built from seems to be seldom needed, and may
+stay on demand. Report such reads on that input instead.
+
 ## Prices
 A value *changes* with each write to a source that it depends on, and is *needed* by each read of it
 or of anything that depends on it. Each counts once, however many paths there are. A rate is
@@ -168,14 +172,26 @@ So one stall can switch a value, but once it has faded, it no longer stops the v
 reported.** So can a slow sample that's the only one. You can report either time in either mode.
 
 ## Size
-Reports take constant time. For 100,000 values that all have traffic, a plan took 0.1 s for
-independent feeds, and 1.4 s for a hundred tangled layers (test/large_graphs.stet). Its time grows
-with the number of pairs in which one value depends on another, directly or not, so 300,000 values in
-such layers took 19 s.
+Reports take constant time. These plans were timed by the scripts in test/.
 
-The search for the cut usually adds little, but no simple search is quick on every graph. It's slowest
-on a long, narrow one whose savings and losses nearly cancel. Of 1,000 such graphs of 100,000 values,
-three took 4 to 8 s, and that time grows almost with the square of the size.
+| Graph | Values | Plan |
+|-|-|-|
+| Independent feeds | 100,000 | 0.1 s |
+| A running total whose stages share a derived input | 100,000 | 0.1 s |
+| One chain, with reads of every value | 100,000 | 0.8 s |
+| A hundred tangled layers | 100,000 | 1.6 s |
+| 100 ledgers of 7,300 days, added account by account | 1,460,000 | 2.6 s |
+| The same, added day by day | 1,460,000 | 3.4 s |
+
+`estimates` takes a little less. The order of adding matters little, since values are grouped by their
+edges. Ledgers of 15 kinds took at most about twice as long day by day. These shapes are still slow:
+- **Deep graphs with traffic everywhere.** The time grows with the number of pairs in which one value
+  depends on another, directly or not. So for 300,000 values, a chain that's read at every stage took
+  8 s, and tangled layers took 15 to 20 s. `estimates` is as slow.
+- **Large grids whose savings and losses nearly cancel.** The search for the cut usually adds little,
+  but on a square grid it took 1 s for 100,000 values, and 12 s for 400,000. No simple search is quick
+  on every graph, so there may be others. Of 2,000 long, narrow graphs of 100,000 values, half of them
+  with shared inputs and summaries, the slowest took 1.4 s.
 
 An edit or a removal only looks at values that it's connected to. In a graph of 100,000 values, 10,000
 follows and 10,000 removals took 30 ms together (test/large_edits.stet). Beyond its own inputs and steps:
@@ -190,7 +206,7 @@ values and inputs held at once, and don't fall when the graph shrinks.
 ## What's proved
 The proofs are about calls that return. They don't rule out a panic, such as a failed check's (below).
 **Nor do they cover how long a call takes, or a planner's total memory.** The figures under "Size" are
-only measured, and REVIEWS.md has a graph of 100,000 values whose plan takes two minutes.
+only measured.
 
 **Modes and pins**
 - Every input of an eager value is eager too: always, and after each step that any call returns.
@@ -265,4 +281,5 @@ A mean time and a usual time are also checked to be numbers, of at most 2e12 sec
 - that the formulas predict what a system would spend.
 
 The tests compare plans with a toy system that replays the traffic under every possible boundary, times
-with a plain model that keeps every sample, and edits with a plain list of values.
+with a plain model that keeps every sample, edits with a plain list of values, and the order of steps
+with the rule above, word for word.

@@ -1,4 +1,5 @@
 # Reviews
+Each describes the package as it was at its commit. README.md says what holds today.
 
 ## 2027-01-09, at f89e7ac
 One bug, which is about time. No wrong answer and no panic was seen. Settings are the defaults unless
