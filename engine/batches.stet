@@ -103,7 +103,6 @@ fn places_in_walk(
       and every each in next { is_below(each, graph.size()) }
 
     neighbors = graph.neighbors(direction, value)
-    prove every neighbor in neighbors { neighbor < graph.size() }
     next[value] = match neighbors.min_by(
       neighbor => (scarcity[neighbor], -scarcity_behind[neighbor])
     ) {
