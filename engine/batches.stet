@@ -2,7 +2,7 @@
 // chain cost no more than the first does, while 64 from separate chains cost 64 times as much. The
 // order of adding says nothing about which is which, so this goes by the edges.
 
-import ./graph { Direction, Graph, sorted_by_key }
+import ./graph { Direction, Graph, by_key, sorted_by_key }
 
 // Following this many paths for each value takes about as long as finding a better order would.
 const few_paths = 16
@@ -19,18 +19,22 @@ pub fn by_reach(graph: Graph, direction: Direction) -> List<Size> {
 
   heading = graph.heading(direction)
   values = List<Size>.filled_by(graph.size(), value => value)
+  prove values == range_list(0, graph.size())
   if is_shallow(graph, direction, heading) { return values }
 
   // One origin that reaches far more than the rest of its batch would make them all as slow, so
   // the values go by the scale of their reach first.
   scarcity = scarcities(graph, direction, heading)
-  walk = sorted_by_key(values, places_in_walk(graph, direction, heading, scarcity))
-  sorted_by_key(walk, scarcity.map(each => each.bit_width()))
+  places = places_in_walk(graph, direction, heading, scarcity)
+  scales = List<Int>.filled_by(graph.size(), value => scarcity[value].bit_width())
+  proof sorting_twice_loses_nothing(values, places, scales)
+  sorted_by_key(sorted_by_key(values, places), scales)
 }
 
 // Whether the graph has so few paths that its waves are quick in any order.
 pub fn is_shallow(graph: Graph, direction: Direction, heading: [Size]) -> Bool {
   proved require graph.is_heading(direction, heading)
+  claim never panics
 
   var paths = List<Size>.filled(graph.size(), 1), spare: Size = few_paths * graph.size()
   for value in reverse heading {
@@ -122,3 +126,7 @@ fn places_in_walk(
 }
 
 spec fn is_below(value: Size?, size: Int) -> Bool { (value else -1) < size }
+
+proof fn sorting_twice_loses_nothing(values: [Size], first: [Int], second: [Int]) {
+  claim is_permutation(by_key(by_key(values, first), second), values)
+}
