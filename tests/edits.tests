@@ -1,6 +1,7 @@
 // Looking at the graph, and editing it in place.
 
 import eagerness { Planner, Problem, Step }
+import ./views { eager, on_demand, rates }
 
 // Returns the planner and the time, after a minute of traffic. The feed and the page are eager.
 fn site() -> (Planner, MonotonicTime) fails Problem {
@@ -21,17 +22,6 @@ fn site() -> (Planner, MonotonicTime) fails Problem {
   planner.apply(Step { name: "feed", to: :eager })
   planner.apply(Step { name: "page", to: :eager })
   (planner, now)
-}
-
-fn eager(name: Str) -> Step { Step { name, to: :eager } }
-
-fn on_demand(name: Str) -> Step { Step { name, to: :on_demand } }
-
-// Each derived value, with how often it's needed and how often it changes.
-fn rates(planner: Planner, now: MonotonicTime) -> List<Text> fails Problem {
-  planner.estimates(now).map(
-    each => "{each.name} {each.reads_per_second.to_fixed(3)} {each.changes_per_second.to_fixed(3)}"
-  )
 }
 
 // All that can be seen of the site, apart from its pins.

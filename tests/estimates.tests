@@ -1,6 +1,7 @@
 // Reporting traffic, and the rates and prices that come of it.
 
 import eagerness { Planner, Problem, Settings }
+import ./views { rates }
 
 // Nothing fades noticeably in these tests, so a rate is a count divided by the time.
 const steady = Settings { half_life: 1_000_000h, horizon: 1_000s }
@@ -25,10 +26,7 @@ test "writes are carried to dependents and reads to inputs, once each" {
   planner.record_read("page", now, count: 400)
   planner.record_read("best", now, count: 300)
   planner.record_read("posts", now, count: 9_999)
-  rates = planner.estimates(now).map(
-    each => "{each.name} {each.reads_per_second.to_fixed(3)} {each.changes_per_second.to_fixed(3)}"
-  )
-  expect rates == ["newest 4.000 1.000", "best 7.000 21.000", "page 4.000 21.000"]
+  expect rates(planner, now) == ["newest 4.000 1.000", "best 7.000 21.000", "page 4.000 21.000"]
 }
 
 test "prices follow the times that are reported" {

@@ -1,8 +1,7 @@
 // Plans with a limit on their steps, for a page that's built from a feed of ranked posts.
 
-import eagerness { Limit, Plan, Planner, Problem, Step }
-
-const nothing = Plan { steps: [], saving: 0s, switching_cost: 0s }
+import eagerness { Limit, Planner, Problem }
+import ./views { eager, nothing, summary }
 
 // Returns the planner and the time, after watching this traffic.
 fn watched(reads: Size = 600, writes: Size = 30, time: Duration = 1m) -> (Planner, MonotonicTime)
@@ -16,12 +15,6 @@ fn watched(reads: Size = 600, writes: Size = 30, time: Duration = 1m) -> (Planne
   planner.record_write("posts", start + time, writes)
   planner.record_read("page", start + time, reads)
   (planner, start + time)
-}
-
-// The steps, the saving to the nearest millisecond, and the switching cost.
-fn summary(plan: Plan) -> (Text, Duration, Duration) {
-  steps = plan.steps.map(step => "{step.name} {step.to.name}").join(", ")
-  (steps, (plan.saving + 500us).ms() * 1ms, plan.switching_cost)
 }
 
 fn planned(limit: Limit?) -> (Text, Duration, Duration) fails Problem {
@@ -66,8 +59,7 @@ test "a pin still returns all its steps" {
   var (planner, now) = watched()
   _ = planner.pin("ranked", :eager)
   expect summary(planner.plan(now, limit: 1)) == ("feed eager", 11.800s, 1.002s)
-  expect planner.pin("page", :eager)
-    == [Step { name: "feed", to: :eager }, Step { name: "page", to: :eager }]
+  expect planner.pin("page", :eager) == [eager("feed"), eager("page")]
 }
 
 test "values that are warming up aren't switched" {

@@ -1,8 +1,7 @@
 // Plans for a small feed, in the situations that a user would meet.
 
 import eagerness { Plan, Planner, Problem, Settings, Step }
-
-const nothing = Plan { steps: [], saving: 0s, switching_cost: 0s }
+import ./views { nothing }
 
 // Nothing fades noticeably, and the horizon is as long as the minute that these tests watch.
 const steady = Settings { half_life: 100_000_000h, horizon: 1m }

@@ -3,13 +3,7 @@
 import eagerness { Limit, Plan, Planner, Problem, Step }
 import random
 import ./samples
-
-fn steps(plan: Plan) -> List<Text> { plan.steps.map(step => "{step.name} {step.to.name}") }
-
-// The number of steps, the saving to the nearest millisecond, and the switching cost.
-fn totals(plan: Plan) -> (Size, Duration, Duration) {
-  (plan.steps.size, (plan.saving + 500us).ms() * 1ms, plan.switching_cost)
-}
+import ./views { eager, summary }
 
 // Each table loses by turning eager, and its report gains far more. All the tables are added first.
 fn plan_for_tables(limit: Limit?, has_rates: Bool = false) -> Plan fails Problem {
@@ -37,8 +31,11 @@ fn plan_for_tables(limit: Limit?, has_rates: Bool = false) -> Plan fails Problem
   planner.plan(now, limit)
 }
 
+// The number of steps, the saving and the switching cost.
 fn totals_for_tables(limit: Limit?) -> (Size, Duration, Duration) fails Problem {
-  totals(plan_for_tables(limit))
+  plan = plan_for_tables(limit)
+  (_, saving, switching_cost) = summary(plan)
+  (plan.steps.size, saving, switching_cost)
 }
 
 test totals_for_tables {
@@ -51,17 +48,15 @@ test totals_for_tables {
 
 test "a step that loses comes just before the one that pays for it" {
   expected = List
-    .filled_by(500, at => ["table {at + 1} eager", "report {at + 1} eager"])
+    .filled_by(500, at => [eager("table {at + 1}"), eager("report {at + 1}")])
     .flat_map(pair => pair)
-  expect steps(plan_for_tables(none)) == expected
-  expect steps(plan_for_tables(100)) == expected[..100]
+  expect plan_for_tables(none).steps == expected
+  expect plan_for_tables(100).steps == expected[..100]
 }
 
 test "the steps that one waits for go by gain too, and not as its inputs are listed" {
-  plan = plan_for_tables(5, has_rates: true)
-  expect steps(plan)
-    == ["rates eager", "table 1 eager", "report 1 eager", "table 2 eager", "report 2 eager"]
-  expect totals(plan) == (5, 518.564s, 5.403s)
+  steps = "rates eager, table 1 eager, report 1 eager, table 2 eager, report 2 eager"
+  expect summary(plan_for_tables(5, has_rates: true)) == (steps, 518.564s, 5.403s)
 }
 
 test "small steps don't keep a large one waiting" {
@@ -80,11 +75,9 @@ test "small steps don't keep a large one waiting" {
   planner.record_write("sales", now, 1)
   planner.record_read("report", now, 600)
 
-  one = planner.plan(now, limit: 1)
-  expect steps(one) == ["report eager"] and totals(one) == (1, 6_199.996s, 1s)
-  hundred = planner.plan(now, limit: 100)
-  expect steps(hundred) == steps(one) + List.filled_by(99, at => "feed {at + 1} eager")
-  expect totals(hundred) == (100, 6_302.466s, 1.99s)
+  expect summary(planner.plan(now, limit: 1)) == ("report eager", 6_199.996s, 1s)
+  feeds = List.filled_by(99, at => "feed {at + 1} eager").join(", ")
+  expect summary(planner.plan(now, limit: 100)) == ("report eager, {feeds}", 6_302.466s, 1.99s)
 }
 
 test "steps to eager and to on demand go in one order" {
@@ -105,13 +98,9 @@ test "steps to eager and to on demand go in one order" {
   planner.record_read("search", now, 30)
   for name in ["digest", "chart"] { planner.record_read(name, now, 600) }
 
-  plan = planner.plan(now)
-  expect steps(plan) == [
-    "tags eager", "feed eager", "chart eager", "search on_demand", "index on_demand",
-    "digest eager",
-  ]
-  expect totals(plan) == (6, 2_253.735s, 6.28s)
-  expect totals(planner.plan(now, limit: 4)) == (4, 1_368.760s, 4.23s)
+  first = "tags eager, feed eager, chart eager, search on_demand"
+  expect summary(planner.plan(now)) == ("{first}, index on_demand, digest eager", 2_253.735s, 6.28s)
+  expect summary(planner.plan(now, limit: 4)) == (first, 1_368.760s, 4.23s)
 }
 
 // A step, with what it saves less what it costs.

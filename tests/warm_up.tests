@@ -1,14 +1,9 @@
 // Which values the warm-up holds, when new ones keep arriving.
 
-import eagerness { Plan, Planner, Problem, Step }
+import eagerness { Planner, Problem, Step }
 import random
 import ./samples
-
-// The steps, the saving to the nearest millisecond, and the switching cost.
-fn summary(plan: Plan) -> (Text, Duration, Duration) {
-  steps = plan.steps.map(step => "{step.name} {step.to.name}").join(", ")
-  (steps, (plan.saving + 500us).ms() * 1ms, plan.switching_cost)
-}
+import ./views { summary }
 
 fn with_top(start: MonotonicTime) -> Planner fails Problem {
   var planner = Planner.new()
