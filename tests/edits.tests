@@ -4,7 +4,7 @@ import eagerness { Planner, Problem, Step }
 import ./views { eager, on_demand, rates }
 
 // Returns the planner and the time, after a minute of traffic. The feed and the page are eager.
-fn site() -> (Planner, MonotonicTime) fails Problem {
+pub fn site() -> (Planner, MonotonicTime) fails Problem {
   start = Clock.monotonic()
   now = start + 1m
   var planner = Planner.new()
@@ -112,17 +112,6 @@ test "an edit is refused for an unknown name, then for a source, then for a loop
   expect planner.set_inputs("ann", []) fails :not_derived("ann")
   expect planner.set_inputs("ann", ["feed"]) fails :not_derived("ann")
   expect view(planner, now) == before
-}
-
-test "an edit switches a value that's warming up, and leaves every warm-up as it was" {
-  var (planner, now) = site()
-  planner.add_derived("digest", ["bob"], now, 1h)
-  expect planner.set_inputs("feed", ["digest"]) == [eager("digest")]
-  expect planner.set_inputs("feed", ["ann"]) == []
-  expect planner.set_inputs("top", ["ann"]) == []
-  planner.record_read("top", now, 120)
-  expect planner.plan(now).steps == [eager("top")]
-  expect planner.plan(now + 1m).steps == [on_demand("digest"), eager("top")]
 }
 
 test "a value is removed unless it's an input or is pinned, and its reads stop counting" {

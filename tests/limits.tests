@@ -4,8 +4,11 @@ import eagerness { Limit, Planner, Problem }
 import ./views { eager, nothing, summary }
 
 // Returns the planner and the time, after watching this traffic.
-fn watched(reads: Size = 600, writes: Size = 30, time: Duration = 1m) -> (Planner, MonotonicTime)
-    fails Problem {
+pub fn watched(
+  reads: Size = 600,
+  writes: Size = 30,
+  time: Duration = 1m,
+) -> (Planner, MonotonicTime) fails Problem {
   start = Clock.monotonic()
   var planner = Planner.new()
   planner.add_source("posts", start)
@@ -60,11 +63,6 @@ test "a pin still returns all its steps" {
   _ = planner.pin("ranked", :eager)
   expect summary(planner.plan(now, limit: 1)) == ("feed eager", 11.800s, 1.002s)
   expect planner.pin("page", :eager) == [eager("feed"), eager("page")]
-}
-
-test "values that are warming up aren't switched" {
-  (planner, now) = watched(time: 30s)
-  expect planner.plan(now, limit: 1) == nothing
 }
 
 test "first steps that would lose aren't proposed without the one that pays for them" {

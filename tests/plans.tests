@@ -4,10 +4,10 @@ import eagerness { Plan, Planner, Problem, Settings, Step }
 import ./views { nothing }
 
 // Nothing fades noticeably, and the horizon is as long as the minute that these tests watch.
-const steady = Settings { half_life: 100_000_000h, horizon: 1m }
+pub const steady = Settings { half_life: 100_000_000h, horizon: 1m }
 
 // Returns the planner and the time, after watching a minute of this traffic.
-fn watched(reads: Size, writes: Size, settings: Settings = steady) -> (Planner, MonotonicTime)
+pub fn watched(reads: Size, writes: Size, settings: Settings = steady) -> (Planner, MonotonicTime)
     fails Problem {
   start = Clock.monotonic()
   var planner = Planner.new(settings)
@@ -84,28 +84,6 @@ test "a plan that a later pin contradicts is stopped at the step that would brea
   _ = planner.pin("ranked", :on_demand)
   expect planner.apply(plan.steps[0]) fails :pinned("ranked", :on_demand)
   expect planner.apply(plan.steps[1]) fails :needs_eager_input("feed", "ranked")
-}
-
-test "a new value isn't switched until it has warmed up" {
-  var (planner, now) = watched(reads: 0, writes: 0)
-  planner.add_derived("digest", ["posts"], now, compute_time: 1ms)
-  planner.record_read("digest", now, 1_000)
-  expect planner.plan(now + 1m - 1us) == nothing
-  expect names(planner.plan(now + 1m)) == ["digest"]
-}
-
-test "a new value also holds those that it would have to switch with" {
-  start = Clock.monotonic()
-  now = start + 1m
-  var planner = Planner.new(steady)
-  planner.add_source("posts", start)
-  planner.add_derived("ranked", ["posts"], start, compute_time: 10ms)
-  planner.add_derived("feed", ["ranked"], now, compute_time: 1ms)
-  planner.apply(Step { name: "ranked", to: :eager })
-  planner.apply(Step { name: "feed", to: :eager })
-  planner.record_write("posts", now, 1_000)
-  expect planner.plan(now + 1m - 1us) == nothing
-  expect names(planner.plan(now + 1m)) == ["feed", "ranked"]
 }
 
 test "a value that keeps its result only turns eager to spare its readers the wait" {

@@ -1,9 +1,50 @@
-// Which values the warm-up holds, when new ones keep arriving.
+// Which values the warm-up holds, and which it lets a plan or an edit switch.
 
 import eagerness { Planner, Problem, Step }
 import random
+import ./edits
+import ./limits
+import ./plans
 import ./samples
-import ./views { summary }
+import ./views { eager, nothing, on_demand, summary }
+
+test "a new value that nothing depends on is held until it has warmed up" {
+  var (planner, now) = plans.watched(reads: 0, writes: 0)
+  planner.add_derived("digest", ["posts"], now, compute_time: 1ms)
+  planner.record_read("digest", now, 1_000)
+  expect planner.plan(now + 1m - 1us) == nothing
+  expect planner.plan(now + 1m).steps == [eager("digest")]
+}
+
+test "a new value is held if all that depend on it are new too, even under a limit" {
+  (planner, now) = limits.watched(time: 30s)
+  expect planner.plan(now, limit: 1) == nothing
+}
+
+test "a new value that's eager also holds those that it would have to switch with" {
+  start = Clock.monotonic()
+  now = start + 1m
+  var planner = Planner.new(plans.steady)
+  planner.add_source("posts", start)
+  planner.add_derived("ranked", ["posts"], start, compute_time: 10ms)
+  planner.add_derived("feed", ["ranked"], now, compute_time: 1ms)
+  planner.apply(Step { name: "ranked", to: :eager })
+  planner.apply(Step { name: "feed", to: :eager })
+  planner.record_write("posts", now, 1_000)
+  expect planner.plan(now + 1m - 1us) == nothing
+  expect planner.plan(now + 1m).steps == [on_demand("feed"), on_demand("ranked")]
+}
+
+test "an edit switches a value that's warming up, and leaves every warm-up as it was" {
+  var (planner, now) = edits.site()
+  planner.add_derived("digest", ["bob"], now, 1h)
+  expect planner.set_inputs("feed", ["digest"]) == [eager("digest")]
+  expect planner.set_inputs("feed", ["ann"]) == []
+  expect planner.set_inputs("top", ["ann"]) == []
+  planner.record_read("top", now, 120)
+  expect planner.plan(now).steps == [eager("top")]
+  expect planner.plan(now + 1m).steps == [on_demand("digest"), eager("top")]
+}
 
 fn with_top(start: MonotonicTime) -> Planner fails Problem {
   var planner = Planner.new()
