@@ -100,38 +100,39 @@ fn repeating_gains(edit rng: random.Rng, period: Int, size: Size) -> List<i128> 
   gains.map(gain => i128(2 * gain - 1))
 }
 
-// Half of these take about 4 passes, and a search that's quadratic takes thousands. The seeds are
-// fixed, since no simple search is quick on every graph: see "Size" in the README.
-test "the search takes a few hundred passes over a long graph at most, whatever the gains" {
-  set_time_limit(120s)
+// Draws a long graph and its gains for each seed, lets `reshape` change them, and expects the
+// search to find the best cut in a few hundred passes at most. Half of them take about 4, and a
+// search that's quadratic takes thousands. The seeds are fixed, since no simple search is quick on
+// every graph: see "Size" in the README.
+fn expect_few_passes(seeds: Int, reshape: fn(edit random.Rng, edit Graph, edit List<i128>)) {
   size = 10_000
-  for seed in 0..1_000 {
+  for seed in 0..seeds {
     var rng = random.new(seed)
     period = 1 + rng.below(4)
-    graph = repeating_graph(edit rng, period, size)
-    gains = repeating_gains(edit rng, period, size)
+    var graph = repeating_graph(edit rng, period, size)
+    var gains = repeating_gains(edit rng, period, size)
+    reshape(edit rng, edit graph, edit gains)
     cut = minimum_cut(graph, gains)
-    expect verify.is_best(graph, List.filled(size, false), gains, cut)
-    passes = cut.work / (size + cut.payments.size)
+    expect verify.is_best(graph, List.filled(graph.size(), false), gains, cut)
+    passes = cut.work / (graph.size() + cut.payments.size)
     expect passes <= 300
   }
 }
 
+test "the search takes a few hundred passes over a long graph at most, whatever the gains" {
+  set_time_limit(120s)
+  expect_few_passes(1_000, (_, _, _) => {})
+}
+
+fn shuffle_numbers(edit rng: random.Rng, edit graph: Graph, edit gains: List<i128>) {
+  (mixed, numbers) = samples.shuffled(graph, edit rng)
+  graph = mixed
+  gains = samples.renumbered(gains, numbers)
+}
+
 test "the search is as quick when edits have left the numbers in no order" {
   set_time_limit(120s)
-  size = 10_000
-  for seed in 0..1_000 {
-    var rng = random.new(seed)
-    period = 1 + rng.below(4)
-    graph = repeating_graph(edit rng, period, size)
-    gains = repeating_gains(edit rng, period, size)
-    (mixed, numbers) = samples.shuffled(graph, edit rng)
-    mixed_gains = samples.renumbered(gains, numbers)
-    cut = minimum_cut(mixed, mixed_gains)
-    expect verify.is_best(mixed, List.filled(size, false), mixed_gains, cut)
-    passes = cut.work / (size + cut.payments.size)
-    expect passes <= 300
-  }
+  expect_few_passes(1_000, shuffle_numbers)
 }
 
 // Some of a long graph's values: all of them, or evenly spaced ones, and perhaps only in one part.
@@ -164,18 +165,7 @@ fn add_shared_values(edit rng: random.Rng, edit graph: Graph, edit gains: List<i
 
 test "the search is as quick when a long graph has shared inputs and summaries" {
   set_time_limit(120s)
-  size = 10_000
-  for seed in 0..500 {
-    var rng = random.new(seed)
-    period = 1 + rng.below(4)
-    var graph = repeating_graph(edit rng, period, size)
-    var gains = repeating_gains(edit rng, period, size)
-    add_shared_values(edit rng, edit graph, edit gains)
-    cut = minimum_cut(graph, gains)
-    expect verify.is_best(graph, List.filled(graph.size(), false), gains, cut)
-    passes = cut.work / (graph.size() + cut.payments.size)
-    expect passes <= 300
-  }
+  expect_few_passes(500, add_shared_values)
 }
 
 // Otherwise a plan would depend on how many rounds its search took.
