@@ -167,6 +167,29 @@ test "a name that's added again is a wholly new value" {
   expect plan.saving.float_seconds().to_fixed(3) == "2.258"
 }
 
+test "a step of an old plan applies to whichever value has its name, if it's safe" {
+  start = Clock.monotonic()
+  now = start + 1m
+  var planner = Planner.new()
+  planner.add_source("posts", start)
+  planner.add_derived("feed", ["posts"], start, 10ms)
+  planner.record_write("posts", now, 30)
+  planner.record_read("feed", now, 600)
+  steps = planner.plan(now).steps
+  expect steps == [eager("feed")]
+
+  planner.remove("feed")
+  expect planner.apply(steps[0]) fails :unknown_name("feed")
+  planner.add_derived("feed", ["posts"], start, 10ms)
+  planner.apply(steps[0])
+  expect planner.mode("feed") == :eager
+
+  planner.remove("feed")
+  planner.add_derived("ranked", ["posts"], start, 10ms)
+  planner.add_derived("feed", ["ranked"], start, 10ms)
+  expect planner.apply(steps[0]) fails :needs_eager_input("feed", "ranked")
+}
+
 test "a refused removal names the earliest dependent, even before a pin" {
   var (planner, now) = site()
   planner.remove("bob")

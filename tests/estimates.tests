@@ -3,7 +3,7 @@
 import eagerness { Planner, Problem, Settings }
 import ./views { rates }
 
-// Nothing fades noticeably in these tests, so a rate is a count divided by the time.
+// Nothing fades noticeably with these settings, so a rate is a count divided by the time.
 const steady = Settings { half_life: 1_000_000h, horizon: 1_000s }
 
 // The page needs both lists, which both need the posts.
@@ -64,6 +64,18 @@ test "a report changes one measurement of the value that it names" {
   expected[0].reads_per_second *= 2.0
   expected[0].on_demand_price = 24s
   expect planner.estimates(now) == expected
+}
+
+test "a report from before a value was added makes the time since then count as watched" {
+  start = Clock.monotonic()
+  now = start + 11m
+  var planner = Planner.new()
+  planner.add_source("posts", start + 10m)
+  planner.add_derived("feed", ["posts"], start + 10m, 10ms)
+  planner.record_read("feed", now, 600)
+  expect rates(planner, now) == ["feed 10.351 0.000"]
+  planner.record_read("feed", start, 600)
+  expect rates(planner, now) == ["feed 1.905 0.000"]
 }
 
 test "a report about the wrong kind of value, or an unknown one, is refused" {

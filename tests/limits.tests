@@ -81,6 +81,27 @@ test "the steps before such a loss are still proposed" {
   expect summary(planner.plan(now, limit: 2)) == ("ranked eager", 58.998s, 1.010s)
 }
 
+test "a limit doesn't skip the best step's losing inputs to reach a step that would pay alone" {
+  start = Clock.monotonic()
+  now = start + 1m
+  tables = ["north", "south", "west"]
+  var planner = Planner.new()
+  planner.add_source("sales", start)
+  for name in tables {
+    planner.add_derived(name, ["sales"], start, 1ms, switch_overhead: 1s)
+  }
+
+  planner.add_derived("report", tables, start, 200ms, switch_overhead: 1s)
+  planner.add_derived("badge", ["sales"], start, 10ms, switch_overhead: 1s)
+  planner.record_write("sales", now, 10)
+  for name in ["report", "badge"] { planner.record_read(name, now, 60) }
+
+  first = "north eager, south eager, west eager, report eager"
+  expect summary(planner.plan(now)) == ("{first}, badge eager", 110.234s, 5.213s)
+  expect planner.plan(now, limit: each(1, 2, 3)) == nothing
+  expect summary(planner.plan(now, limit: 4)) == (first, 105.058s, 4.203s)
+}
+
 // With the fewer reads, each price fits in a Duration, and so does the first step's saving.
 test "any limit fails if the full plan would" {
   reads = each(1 << 56, 10_000_000_000_000)

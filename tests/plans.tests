@@ -1,7 +1,7 @@
 // Plans for a small feed, in the situations that a user would meet.
 
 import eagerness { Plan, Planner, Problem, Settings, Step }
-import ./views { nothing }
+import ./views { nothing, summary }
 
 // Nothing fades noticeably, and the horizon is as long as the minute that these tests watch.
 pub const steady = Settings { half_life: 100_000_000h, horizon: 1m }
@@ -123,6 +123,29 @@ test "a large graph can be planned, however costly the modes that it's not in wo
 test "a price or a saving beyond a Duration is refused" {
   (planner, now) = watched(each(1 << 56, 110_000_000_000_000), 0)
   expect planner.plan(now) fails :too_costly
+}
+
+test "even a pinned value's price can be too costly, until that value is removed" {
+  start = Clock.monotonic()
+  now = start + 1m
+  var planner = Planner.new()
+  planner.add_source("posts", start)
+  planner.add_derived("feed", ["posts"], start, 10ms)
+  planner.add_derived("archive", ["posts"], start, 1h)
+  _ = planner.pin("archive", :on_demand)
+  planner.record_write("posts", now, 30)
+  planner.record_read("feed", now, 600)
+  at_first = planner.plan(now)
+  expect summary(at_first) == ("feed eager", 58.998s, 0.01s)
+
+  planner.record_read("archive", now, 1_000_000_000)
+  expect planner.plan(now) fails :too_costly
+  expect planner.plan(now, limit: 0) fails :too_costly
+  expect planner.estimates(now) fails :too_costly
+
+  planner.unpin("archive")
+  planner.remove("archive")
+  expect planner.plan(now) == at_first
 }
 
 test "switching costs that nobody has to pay may add up to more than a Duration" {

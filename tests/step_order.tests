@@ -1,9 +1,9 @@
-// Which steps of a plan come first, and so which ones a limit keeps.
+// Which steps of a plan or a pin come first, and so which ones a limit keeps.
 
 import eagerness { Limit, Plan, Planner, Problem, Step }
 import random
 import ./samples
-import ./views { eager, summary }
+import ./views { eager, on_demand, summary }
 
 // Each table loses by turning eager, and its report gains far more. All the tables are added first.
 fn plan_for_tables(limit: Limit?, has_rates: Bool = false) -> Plan fails Problem {
@@ -101,6 +101,40 @@ test "steps to eager and to on demand go in one order" {
   first = "tags eager, feed eager, chart eager, search on_demand"
   expect summary(planner.plan(now)) == ("{first}, index on_demand, digest eager", 2_253.735s, 6.28s)
   expect summary(planner.plan(now, limit: 4)) == (first, 1_368.760s, 4.23s)
+}
+
+test "equal gains go as their values were added, even if one has a removed value's room" {
+  start = Clock.monotonic()
+  now = start + 1m
+  var planner = Planner.new()
+  planner.add_source("posts", start)
+  for name in ["north", "south", "west"] { planner.add_derived(name, ["posts"], start, 10ms) }
+  planner.remove("north")
+  planner.add_derived("east", ["posts"], start, 10ms)
+  planner.record_write("posts", now, 30)
+  for name in ["south", "west", "east"] { planner.record_read(name, now, 600) }
+  expect summary(planner.plan(now)) == ("south eager, west eager, east eager", 176.995s, 0.03s)
+  expect summary(planner.plan(now, limit: 2)) == ("south eager, west eager", 117.997s, 0.02s)
+}
+
+test "prices order a plan's steps, but not a pin's" {
+  start = Clock.monotonic()
+  now = start + 1m
+  var planner = Planner.new()
+  planner.add_source("posts", start)
+  planner.add_derived("feed", ["posts"], start, 10ms)
+  planner.add_derived("tags", ["posts"], start, 20ms)
+  planner.add_derived("chart", ["feed", "tags"], start, 200ms)
+  planner.record_write("posts", now, 30)
+  planner.record_read("chart", now, 600)
+  expect summary(planner.plan(now)) == ("tags eager, feed eager, chart eager", 1_356.961s, 0.23s)
+  expect planner.pin("chart", :eager) == [eager("feed"), eager("tags"), eager("chart")]
+
+  planner.unpin("chart")
+  for name in ["page", "mail"] { planner.add_derived(name, ["chart"], start, 1ms) }
+  for name in ["page", "mail"] { planner.apply(eager(name)) }
+  expect planner.pin("tags", :on_demand)
+    == [on_demand("mail"), on_demand("page"), on_demand("chart"), on_demand("tags")]
 }
 
 // A step, with what it saves less what it costs.

@@ -73,6 +73,26 @@ test "a new input doesn't hold a value that has warmed up, but a new dependent i
   expect summary(planner.plan(now)) == ("ann's best eager, top eager", 2_537.662s, 11.201s)
 }
 
+test "a value that has warmed up frees its new inputs even if it's pinned on demand" {
+  start = Clock.monotonic()
+  now = start + 2m
+  var planner = Planner.new()
+  planner.add_source("posts", start)
+  planner.add_derived("top", ["posts"], start, 200ms)
+  _ = planner.pin("top", :on_demand)
+  planner.add_source("ann", start + 90s)
+  planner.add_derived("best", ["ann"], start + 90s, 10ms)
+  planner.add_derived("picks", ["best"], start + 90s, 20ms)
+  planner.add_derived("badge", ["best"], start + 90s, 50ms)
+  planner.record_write("ann", now, 6)
+  for name in ["top", "badge"] { planner.record_read(name, now, 600) }
+  expect planner.plan(now) == nothing
+
+  // Nothing that has warmed up depends on the badge, so it's still held.
+  _ = planner.set_inputs("top", ["posts", "picks"])
+  expect summary(planner.plan(now)) == ("best eager, picks eager", 156.623s, 0.03s)
+}
+
 test "a new input that's eager is held until it has warmed up" {
   start = Clock.monotonic()
   var planner = with_top(start)
