@@ -2,6 +2,7 @@
 
 import eagerness { Planner }
 import random
+import ./timing { check, timed }
 
 const size = 100_000
 
@@ -79,40 +80,40 @@ fn run(job: Job, edit planner: Planner, now: MonotonicTime) -> Int {
 }
 
 // Adds a hundred chains, all of which are read, and returns how long a plan for them takes.
-fn time_a_plan(edit planner: Planner, now: MonotonicTime) -> Duration {
+fn time_chains(
+  title: Str,
+  edit planner: Planner,
+  now: MonotonicTime,
+  most: Duration? = none,
+) -> Duration {
   for value in 0..size {
     planner.add_derived("{value}", if value % 1_000 == 0 { [] } else { ["{value - 1}"] }, now, 1ms)
     planner.record_read("{value}", now + 1m)
   }
 
-  start = Clock.monotonic()
-  if planner.plan(now + 1m).steps.size != size { panic("nothing changes, so all should be eager") }
-  Clock.monotonic() - start
+  plan = timed(title, () => planner.plan(now + 1m), most)
+  check(plan.answer.steps.size == size, "nothing changes, so all should be eager")
+  plan.took
 }
 
 // If a plan's work went by the values' numbers, it would be far slower once those are scattered.
-fn plans_keep_their_speed(now: MonotonicTime) -> Bool {
+fn check_that_plans_keep_their_speed(now: MonotonicTime) {
   var fresh = Planner.new(), used = Planner.new(), rng = random.new(1)
   var names = List.filled_by(size, value => "old {value}")
   for name in names { used.add_source(name, now) }
   rng.shuffle(edit names)
   for name in names { used.remove(name) }
-  (afresh, after) = (time_a_plan(edit fresh, now), time_a_plan(edit used, now))
-  Console.print("a plan: {afresh} afresh, and {after} after removals")
-  after <= afresh * 8 + 200ms
+  afresh = time_chains("a plan afresh", edit fresh, now)
+  _ = time_chains("a plan after removals", edit used, now, afresh * 8 + 200ms)
 }
 
-fn main() -> u8 {
-  var status: u8 = 0
+fn main() {
   now = Clock.monotonic()
   for job in Job.all {
     var planner = prepare(job, now)
-    start = Clock.monotonic()
-    left = run(job, edit planner, now)
-    took = Clock.monotonic() - start
-    Console.print("{job.name}: {took}")
-    if took > time_limit or planner.estimates(now).size != left { status = 1 }
+    left = timed(job.name, () => run(job, edit planner, now), time_limit).answer
+    check(planner.estimates(now).size == left, "{left} derived values should be left")
   }
 
-  if plans_keep_their_speed(now) { status } else { 1 }
+  check_that_plans_keep_their_speed(now)
 }

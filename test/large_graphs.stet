@@ -2,6 +2,7 @@
 
 import eagerness { Plan, Planner }
 import random
+import ./timing { Totals, check, check_totals, timed }
 
 const size = 100_000
 
@@ -49,14 +50,10 @@ fn busy_planner(shape: Shape, start: MonotonicTime, now: MonotonicTime) -> Plann
 // A limit that leaves out only the last step has the most to add up.
 fn check_limit(planner: Planner, now: MonotonicTime, full: Plan) {
   limit = full.steps.size - 1
-  asked = Clock.monotonic()
-  plan = planner.plan(now, limit)
-  Console.print("  with a limit of {limit}, {plan.steps.size} in {Clock.monotonic() - asked}")
-  if plan.steps.size > limit or plan.steps != full.steps[..plan.steps.size] {
-    panic("these aren't the first steps, within the limit")
-  }
-
-  if plan.saving <= plan.switching_cost { panic("the first steps of this plan pay") }
+  plan = timed("  with a limit of {limit}", () => planner.plan(now, limit)).answer
+  check(plan.steps.size <= limit, "there are more steps than the limit")
+  check(plan.steps == full.steps[..plan.steps.size], "these aren't the first steps")
+  check(plan.saving > plan.switching_cost, "the first steps of this plan pay")
 }
 
 fn plan_first_hundred_feeds() {
@@ -70,18 +67,16 @@ fn plan_first_hundred_feeds() {
     planner.record_read("feed {feed}", now, 600)
   }
 
-  built = Clock.monotonic()
-  full = planner.plan(now)
-  planned = Clock.monotonic()
-  plan = planner.plan(now, limit: 100)
-  Console.print("equal feeds: all in {planned - built}, 100 in {Clock.monotonic() - planned}")
-  if full.steps.size != 50_000 or plan.steps != full.steps[..100] {
-    panic("these aren't the first 100 of 50,000 steps")
-  }
-
-  if (plan.saving + 500us).ms() != 5_899_829 or plan.switching_cost != 101s {
-    panic("100 feeds don't save {plan.saving} for {plan.switching_cost}")
-  }
+  full = timed("equal feeds", () => planner.plan(now)).answer
+  check(full.steps.size == 50_000, "every feed should turn eager")
+  plan = timed("  with a limit of 100", () => planner.plan(now, limit: 100)).answer
+  check(plan.steps == full.steps[..100], "these aren't the first steps")
+  check_totals(plan, Totals {
+    steps: 100,
+    saving: 5_899.829s,
+    switching_cost: 101s,
+    precision: 1ms,
+  })
 }
 
 fn main() {
@@ -89,15 +84,11 @@ fn main() {
   for shape in Shape.all {
     start = Clock.monotonic()
     now = start + 10m
-    var planner = busy_planner(shape, start, now)
-    built = Clock.monotonic()
-    plan = planner.plan(now)
-    Console.print(
-      "{shape.name}: built in {built - start}, {plan.steps.size} steps in {Clock.monotonic() - built}"
-    )
-    if plan.saving <= plan.switching_cost { panic("this traffic calls for a change") }
+    var planner = timed("building {shape.name}", () => busy_planner(shape, start, now)).answer
+    plan = timed(shape.name, () => planner.plan(now)).answer
+    check(plan.saving > plan.switching_cost, "this traffic calls for a change")
     check_limit(planner, now, plan)
     for step in plan.steps { planner.apply(step) }
-    if not planner.plan(now).steps.is_empty() { panic("the plan left a saving behind") }
+    check(planner.plan(now).steps.is_empty(), "the plan left a saving behind")
   }
 }

@@ -2,16 +2,11 @@
 // three times as long as account by account.
 
 import eagerness { Planner }
+import ./timing { Totals, check, check_totals, timed }
 
 const accounts = 100
 
-data Ledgers {
-  days: Size,
-  has_shared_input: Bool,
-  steps: Size,
-  saving: Duration,
-  switching_cost: Duration,
-}
+data Ledgers { days: Size, has_shared_input: Bool, expected: Totals }
 
 data Times { plan: Duration, estimates: Duration }
 
@@ -33,7 +28,7 @@ fn add_balance(
   planner.record_read(balance, start + 1m, 2)
 }
 
-fn measure(ledgers: Ledgers, is_day_by_day: Bool) -> Times {
+fn measure(ledgers: Ledgers, is_day_by_day: Bool, time_limits: Times? = none) -> Times {
   start = Clock.monotonic()
   now = start + 1m
   var planner = Planner.new()
@@ -52,45 +47,29 @@ fn measure(ledgers: Ledgers, is_day_by_day: Bool) -> Times {
     add_balance(edit planner, ledgers, account, day, start)
   }
 
-  built = Clock.monotonic()
-  plan = planner.plan(now)
-  planned = Clock.monotonic()
-  if planner.estimates(now).size != accounts * ledgers.days { panic("an estimate is missing") }
-  times = Times { plan: planned - built, estimates: Clock.monotonic() - planned }
-  if plan.steps.size != ledgers.steps
-      or (plan.saving + 500ms).seconds() != ledgers.saving.seconds()
-      or plan.switching_cost != ledgers.switching_cost {
-    panic("{plan.steps.size} steps save {plan.saving} for {plan.switching_cost}")
-  }
-
-  times
+  title = "{ledgers.days} days, by {if is_day_by_day { "day" } else { "account" }}"
+  plan = timed("{title}, the plan", () => planner.plan(now), time_limits?.plan)
+  check_totals(plan.answer, ledgers.expected)
+  estimates = timed("{title}, the estimates", () => planner.estimates(now), time_limits?.estimates)
+  check(estimates.answer.size == accounts * ledgers.days, "an estimate is missing")
+  Times { plan: plan.took, estimates: estimates.took }
 }
 
-fn main() -> u8 {
-  var status: u8 = 0
+fn main() {
   for ledgers in [
     Ledgers {
       days: 7_300,
       has_shared_input: false,
-      steps: 486_700,
-      saving: 36_774_669s,
-      switching_cost: 486.7s,
+      expected: Totals { steps: 486_700, saving: 36_774_669s, switching_cost: 486.7s },
     },
     Ledgers {
       days: 3_650,
       has_shared_input: true,
-      steps: 243_300,
-      saving: 9_191_778s,
-      switching_cost: 243.3s,
+      expected: Totals { steps: 243_300, saving: 9_191_778s, switching_cost: 243.3s },
     },
   ] {
     by_account = measure(ledgers, is_day_by_day: false)
-    by_day = measure(ledgers, is_day_by_day: true)
-    Console.print("{ledgers.days} days: {by_account} by account, and {by_day} by day")
-    if by_day.plan > by_account.plan * 3 or by_day.estimates > by_account.estimates * 3 {
-      status = 1
-    }
+    time_limits = Times { plan: by_account.plan * 3, estimates: by_account.estimates * 3 }
+    _ = measure(ledgers, is_day_by_day: true, time_limits: time_limits)
   }
-
-  status
 }

@@ -2,6 +2,7 @@
 // losses that are far away. In each, the losses are a little greater, so the right plan is empty.
 
 import eagerness { Planner, Settings }
+import ./timing { check, timed }
 
 const size = 100_000
 
@@ -55,17 +56,11 @@ fn busy_planner(shape: Shape, start: MonotonicTime, now: MonotonicTime) -> Plann
   planner
 }
 
-fn main() -> u8 {
-  var status: u8 = 0
+fn main() {
   for shape in Shape.all {
     start = Clock.monotonic()
     planner = busy_planner(shape, start, start + 1m)
-    built = Clock.monotonic()
-    plan = planner.plan(start + 1m)
-    took = Clock.monotonic() - built
-    Console.print("{shape.name}: {plan.steps.size} steps in {took}")
-    if not plan.steps.is_empty() or took > time_limit { status = 1 }
+    plan = timed(shape.name, () => planner.plan(start + 1m), time_limit).answer
+    check(plan.steps.is_empty(), "no change would pay")
   }
-
-  status
 }

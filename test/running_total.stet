@@ -1,20 +1,12 @@
 // Plans for a running total of 100,000 stages, which all share one derived input.
 
-import eagerness { Plan, Planner }
+import eagerness { Planner }
+import ./timing { Totals, check, check_totals, timed }
 
 const size = 100_000
 
 // Each takes well under a second. A search whose time grows with the square of the size takes 150.
 const time_limit = 5s
-
-fn timed_plan(planner: Planner, now: MonotonicTime) -> Plan {
-  asked = Clock.monotonic()
-  plan = planner.plan(now)
-  took = Clock.monotonic() - asked
-  Console.print("{plan.steps.size} steps in {took}")
-  if took > time_limit { panic("the plan took too long") }
-  plan
-}
 
 fn main() {
   start = Clock.monotonic()
@@ -30,12 +22,12 @@ fn main() {
 
   planner.record_write("sales", now, 120)
   planner.record_read("total {size}", now, 60)
-  plan = timed_plan(planner, now)
-  if plan.steps.size != size + 2 { panic("every derived value should turn eager") }
-  if (plan.saving + 500ms).seconds() != 73_903 or plan.switching_cost != 261s {
-    panic("they don't save {plan.saving} for {plan.switching_cost}")
-  }
+  plan = timed("the first plan", () => planner.plan(now), time_limit).answer
+
+  // Every derived value turns eager.
+  check_totals(plan, Totals { steps: size + 2, saving: 73_903s, switching_cost: 261s })
 
   for step in plan.steps { planner.apply(step) }
-  if not timed_plan(planner, now).steps.is_empty() { panic("the plan left a saving behind") }
+  next = timed("the next plan", () => planner.plan(now), time_limit).answer
+  check(next.steps.is_empty(), "the plan left a saving behind")
 }
