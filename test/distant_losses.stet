@@ -9,33 +9,33 @@ const size = 100_000
 // Each takes under a second. A search whose time grows with the square of the size takes over 25.
 const time_limit = 10s
 
-type Shape = running_total | neighbors | two_running_totals
+type Shape = alternating_chain | zigzag | ladder
 
 fn inputs(shape: Shape, value: Size) -> List<Int> {
   all: List<Int> = match shape {
-    :running_total => [value - 1]
-    :neighbors => if value % 2 == 0 { [] } else { [value - 1, value - 3] }
-    :two_running_totals => if value % 2 == 0 { [value - 2] } else { [value - 1, value - 2] }
+    :alternating_chain => [value - 1]
+    :zigzag => if value % 2 == 0 { [] } else { [value - 1, value - 3] }
+    :ladder => if value % 2 == 0 { [value - 2] } else { [value - 1, value - 2] }
   }
 
   all.filter(input => input >= 0)
 }
 
 fn is_read(shape: Shape, value: Size) -> Bool {
-  if shape == :neighbors { value % 2 == 1 } else { value == size - 1 }
+  if shape == :zigzag { value % 2 == 1 } else { value == size - 1 }
 }
 
 // How much the value would save by turning eager, if nothing else had to.
 fn saving(shape: Shape, value: Size) -> Duration {
   match shape {
-    :running_total | :neighbors => if value == 0 {
+    :alternating_chain | :zigzag => if value == 0 {
       -10s
     } else if value % 2 == 0 {
       -1s
     } else {
       1s + 1us
     }
-    :two_running_totals => (2 * value - size) * 1us
+    :ladder => (2 * value - size) * 1us
   }
 }
 
