@@ -3,85 +3,39 @@
 // order of adding says nothing about which is which, so this goes by the edges.
 
 import ./graph { Direction, Graph, by_key, sorted_by_key }
+import ./reach { Draws, lowest_in_reach }
 
-// Following this many paths for each value takes about as long as finding a better order would.
-const few_paths = 16
-
-// How many scrambled numbers each value has. With these, an estimate is off by about a third.
-const draws = 8
-
-// Returns every value, in an order in which those near each other tend to reach the same values.
-// Any order would give the same rates, apart from rounding.
-pub fn by_reach(graph: Graph, direction: Direction) -> List<Size> {
+// Returns the values in an order in which those near each other tend to reach the same ones. Any
+// order would give the same rates apart from rounding, so a change here changes their last digits.
+pub fn by_reach(
+  graph: Graph,
+  direction: Direction,
+  heading: [Size],
+  lowest: [Draws],
+  take values: List<Size>,
+) -> List<Size> {
+  proved require graph.is_heading(direction, heading), lowest.size == graph.size()
+  proved require every value in values { value < graph.size() }
   claim never panics
   claim terminates
-  claim is_permutation(result, range_list(0, graph.size()))
-
-  heading = graph.heading(direction)
-  values = List<Size>.filled_by(graph.size(), value => value)
-  prove values == range_list(0, graph.size())
-  if is_shallow(graph, direction, heading) { return values }
+  claim is_permutation(result, old values)
 
   // One origin that reaches far more than the rest of its batch would make them all as slow, so
   // the values go by the scale of their reach first.
-  scarcity = scarcities(graph, direction, heading)
+  scarcity = scarcities(lowest)
   places = places_in_walk(graph, direction, heading, scarcity)
   scales = List<Int>.filled_by(graph.size(), value => scarcity[value].bit_width())
   proof sorting_twice_loses_nothing(values, places, scales)
   sorted_by_key(sorted_by_key(values, places), scales)
 }
 
-// Whether the graph has so few paths that its waves are quick in any order.
-pub fn is_shallow(graph: Graph, direction: Direction, heading: [Size]) -> Bool {
-  proved require graph.is_heading(direction, heading)
-  claim never panics
-
-  var paths = List<Size>.filled(graph.size(), 1), spare: Size = few_paths * graph.size()
-  for value in reverse heading {
-    neighbors = graph.neighbors(direction, value)
-    prove every neighbor in neighbors { neighbor < graph.size() }
-    for neighbor in neighbors {
-      invariant every each in paths { each + spare <= few_paths * graph.size() + 1 }
-
-      if paths[neighbor] > spare { return false }
-      spare -= paths[neighbor]
-      paths[value] += paths[neighbor]
-    }
-  }
-
-  true
-}
-
-// For each value, a number that's about inversely proportional to how many values it reaches. Every
-// value has some scrambled numbers, and this adds up the lowest in reach. A count of paths won't
-// do, since a moving average has far more of those than a much larger ledger has.
-fn scarcities(graph: Graph, direction: Direction, heading: [Size]) -> List<Size> {
-  proved require graph.is_heading(direction, heading)
-  claim result.size == graph.size()
-
-  var lowest = List.filled_by(graph.size(), value => scrambled(value))
-  for value in reverse heading {
-    neighbors = graph.neighbors(direction, value)
-    prove every neighbor in neighbors { neighbor < graph.size() }
-    for neighbor in neighbors {
-      for at in 0..draws {
-        lowest[value][at] = min(lowest[value][at], lowest[neighbor][at])
-      }
-    }
-  }
+// For each value, a number that's about inversely proportional to how many values it reaches. A
+// count of paths won't do, since a moving average has far more of those than a much larger ledger
+// has.
+fn scarcities(lowest: [Draws]) -> List<Size> {
+  claim result.size == lowest.size
 
   lowest.map(numbers => Size(numbers.sum(number => Int(number))))
-}
-
-fn scrambled(value: Size) -> [u32; draws] {
-  var numbers = [u32(0); draws]
-  for at in 0..draws {
-    var number = (u32.wrap(value) *% draws +% u32(at)) *% 0x9e37_79b9
-    number = (number ^ (number >> 16)) *% 0x85eb_ca6b
-    numbers[at] = (number ^ (number >> 13)) *% 0xc2b2_ae35
-  }
-
-  numbers
 }
 
 // Each value hangs from the neighbor that seems to reach the most, and reaches all that it does.
@@ -97,7 +51,8 @@ fn places_in_walk(
 
   // A tie goes to the neighbor that fewer values lead to, since a shared one would mix their
   // chains.
-  scarcity_behind = scarcities(graph, direction.opposite, graph.heading(direction.opposite))
+  back = direction.opposite
+  scarcity_behind = scarcities(lowest_in_reach(graph, back, graph.heading(back)))
 
   // The walk is a linked list, in which each value is put just after its parent.
   var first: Size? = none, next = List<Size?>.filled(graph.size(), none)

@@ -4,8 +4,8 @@
 
 part lemmas/spread
 
-import ./batches { by_reach }
 import ./graph { Direction, Graph, reaches }
+import ./grouping { Grouping }
 import ./subsets { SubsetSums, batch_size, lookups_add_the_terms }
 import ./sums { are_floats_of, float_sum, is_amount, sum_of_batches, sum_of_runs, sum_of_terms }
 import ./wave { Wave }
@@ -34,8 +34,10 @@ inline fn spread(graph: Graph, direction: Direction, rates: [F64]) -> List<F64> 
     identical(total, total_reaching(graph, direction, rates, value))
   }
 
-  origins = find_origins(graph, direction, rates)
-  var totals = List.filled(rates.size, 0.0), wave = Wave.new(graph, direction)
+  Grouping { batch_order, layout } = Grouping.new(graph, direction)
+  origins = batch_order.filter(value => rates[value] > 0.0)
+  prove origins == with_a_rate(graph, direction, rates)
+  var totals = List.filled(rates.size, 0.0), wave = Wave.new(graph, direction, layout)
   for number in 0..origins.size.ceil_div(batch_size) {
     // Each total has the terms of the batches so far.
     invariant every value in 0..graph.size() {
@@ -95,15 +97,6 @@ inline fn spread(graph: Graph, direction: Direction, rates: [F64]) -> List<F64> 
   totals
 }
 
-fn find_origins(graph: Graph, direction: Direction, rates: [F64]) -> List<Size> {
-  require rates.size == graph.size()
-  claim result.size == with_a_rate(graph, direction, rates).size and every at, origin in result {
-    origin == with_a_rate(graph, direction, rates)[at] and origin < rates.size
-  }
-
-  by_reach(graph, direction).filter(value => rates[value] > 0.0)
-}
-
 // The sum has one term for each origin that reaches the value, however many paths lead there.
 pub spec fn total_reaching(graph: Graph, direction: Direction, rates: [F64], value: Int) -> F64 {
   float_sum(arriving(graph, direction, rates, value))
@@ -118,7 +111,7 @@ spec fn arriving(graph: Graph, direction: Direction, rates: [F64], value: Int) -
 spec fn with_a_rate(graph: Graph, direction: Direction, rates: [F64]) -> [Int] {
   claim every origin in result { 0 <= origin < rates.size and rates[origin] > 0.0 }
 
-  by_reach(graph, direction).filter(value => (rates.get(value) else 0.0) > 0.0)
+  Grouping.new(graph, direction).batch_order.filter(value => (rates.get(value) else 0.0) > 0.0)
 }
 
 // With whole numbers nothing is rounded, so a total is the ordinary sum over all that reach the
@@ -137,9 +130,10 @@ pub proof fn each_counts_once(
 
   spec parts = with_a_rate(graph, direction, rates)
     .map(origin => count_reaching(graph, direction, counts, origin, value))
-  origins_have_every_count(graph, direction, rates, counts, value, by_reach(graph, direction))
+  spec order = Grouping.new(graph, direction).batch_order
+  origins_have_every_count(graph, direction, rates, counts, value, order)
   permutation_sum(
-    by_reach(graph, direction),
+    order,
     range_list(0, counts.size),
     origin => count_reaching(graph, direction, counts, origin, value),
   )

@@ -130,7 +130,7 @@ fn as_they_arrive(graph: Graph) -> Graph {
 
 // How many times a wave comes to a value, if each of these origins goes with its neighbors.
 fn visits(graph: Graph, direction: Direction, origins: [Size]) -> Int {
-  var wave = Wave.new(graph, direction), count = 0
+  var wave = Wave.new(graph, direction, Grouping.new(graph, direction).layout), count = 0
   for batch in origins.chunks(batch_size) {
     wave.start(graph, direction, batch)
     while wave.advance(graph, direction) is not none { count += 1 }
@@ -159,7 +159,8 @@ test "ledgers of any kind take little more work day by day than account by accou
       plain =
         visits(by_account, direction, by_account.in_order().filter(value => rates[value] > 0.0))
       for graph in [by_account, by_day] {
-        origins = find_origins(graph, direction, busy_rates(graph, direction))
+        its_rates = busy_rates(graph, direction)
+        origins = Grouping.new(graph, direction).batch_order.filter(value => its_rates[value] > 0.0)
         expect visits(graph, direction, origins) <= 2 * plain
       }
     }

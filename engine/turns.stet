@@ -2,7 +2,6 @@
 // are copied out in that order, so that a wave is as quick however the values are numbered.
 
 import ./graph { Direction, Graph }
-import ./layout { laid_out }
 
 pub type Turns {
   // Whose each turn is, and each value's turn.
@@ -13,10 +12,12 @@ pub type Turns {
   starts: List<Size>,
 }
 
-pub fn Turns.new(graph: Graph, direction: Direction) -> Turns {
+// The values take their turns in the order given.
+pub fn Turns.new(graph: Graph, direction: Direction, take values: List<Size>) -> Turns {
+  proved require graph.is_heading(direction, values)
   claim result.suit(graph, direction)
 
-  var values = laid_out(graph, direction), of = List<Size>.filled(graph.size(), 0)
+  var of = List<Size>.filled(graph.size(), 0)
   for turn, value in values {
     invariant of.size == graph.size() and every done in 0..turn { of[values[done]] == done }
 

@@ -15,11 +15,12 @@ pub type Wave {
   next_turn: Size,
 }
 
-pub fn Wave.new(graph: Graph, direction: Direction) -> Wave {
+pub fn Wave.new(graph: Graph, direction: Direction, take layout: List<Size>) -> Wave {
+  proved require graph.is_heading(direction, layout)
   claim result.is_still(graph, direction)
 
   Wave {
-    turns: Turns.new(graph, direction),
+    turns: Turns.new(graph, direction, layout),
     bits: List.filled(graph.size(), u64(0)),
     waiting: BitSet.new(),
     next_turn: 0,
