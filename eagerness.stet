@@ -10,9 +10,9 @@ import ./engine/edits { Edit, could_keep_pins, modes_for }
 import ./engine/fading
 import ./engine/graph { Graph, Pinned, Switch, Unsound, by_key, sorted_by_key }
 import ./engine/loops { Loop, closes_a_loop, is_loop }
-import ./engine/order { after, is_direct }
-import ./engine/pins { is_allowed_order, is_in_the_way, takes_at_least }
+import ./engine/pins { is_in_the_way, takes_at_least }
 import ./engine/pricing { Traffic, Usage }
+import ./engine/switches { after, is_allowed_order, is_direct }
 import ./engine/warm_up { is_held }
 
 // An `:eager` value is updated whenever an input changes, and an `:on_demand` one when it's read.

@@ -3,8 +3,7 @@
 part lemmas/agenda
 
 import ./graph { Graph, Mode, Switch, is_sound }
-import ./order { after, flipped, is_direct, is_safe_order }
-import ./pins { pull }
+import ./switches { after, flipped, is_direct, is_safe_order, pull }
 
 // What a value's switch costs less what it saves, and then when the value was added. The lowest
 // goes first.

@@ -5,8 +5,7 @@ part lemmas/decide
 import ./agenda { Priority, best_first, goes_by_priority }
 import ./cut { minimum_cut }
 import ./graph { Graph, Mode, Switch }
-import ./order { after, flipped, is_direct }
-import ./pins { is_allowed_order }
+import ./switches { after, flipped, is_allowed_order, is_direct, only_switches_change_modes }
 import ./verify { gained, is_best, is_candidate, share }
 
 // The longest Duration, which is about 36,000 years. Arithmetic on Durations would silently stop

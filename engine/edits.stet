@@ -4,8 +4,8 @@ part lemmas/edits
 
 import ./graph { Graph, Mode, Pinned, Switch, is_sound, keeps_pins }
 import ./loops { Loop, Move, closes_a_loop, is_loop, move_for }
-import ./order { after, is_direct }
-import ./pins { dragged_modes, is_allowed_order, is_forbidden, is_in_the_way }
+import ./pins { dragged_modes, is_forbidden, is_in_the_way }
+import ./switches { after, is_allowed_order, is_direct, make }
 
 // All that it takes to give a value these inputs.
 pub data Edit { value: Size, inputs: List<Size>, switches: List<Switch>, move: Move }
@@ -37,7 +37,7 @@ pub fn Edit.make(self, edit graph: Graph) {
   claim graph.modes == after(old graph.modes, @switches) and graph.pins == old graph.pins
 
   graph.move(@move.direction, @move.values)
-  pins.make(edit graph, @switches)
+  make(edit graph, @switches)
   graph.rewire(@value, @inputs)
 }
 

@@ -1,6 +1,7 @@
 // Puts switches in an order that's safe at every step.
 
 import ./graph { Graph, Mode, Switch, is_sound }
+import ./switches { after, flipped, is_safe_order }
 
 // Returns the switches that put each of `values` in its other mode. Those to on demand come first,
 // dependents before inputs, and then those to eager, inputs before dependents. So whatever is eager
@@ -59,35 +60,4 @@ pub fn switches_for(graph: Graph, values: [Size]) -> List<Switch> {
   }
 
   switches
-}
-
-// The modes once each of `values` is in its other mode.
-pub spec fn flipped(modes: [Mode], values: [Size]) -> List<Mode> {
-  claim result.size == modes.size
-  claim every value, mode in modes {
-    result[value] == if values.has(value) { mode.other } else { mode }
-  }
-
-  range_list(0, modes.size)
-    .map(value => if values.has(value) { modes[value].other } else { modes[value] })
-}
-
-// The modes once these switches have been made.
-pub spec fn after(modes: [Mode], switches: [Switch]) -> [Mode] {
-  claim result.size == modes.size
-
-  last = switches.last() else return modes
-  before = after(modes, switches[..switches.size - 1])
-  if last.value < before.size { before.with_item_at(last.value, last.to) } else { before }
-}
-
-// After each step, every input of an eager value is eager too.
-pub spec fn is_safe_order(inputs: [List<Size>], modes: [Mode], switches: [Switch]) -> Bool {
-  every done in 0..=switches.size { is_sound(inputs, after(modes, switches[..done])) }
-}
-
-// Each switch takes a different value out of the mode that it starts in, so none is wasted.
-pub spec fn is_direct(modes: [Mode], switches: [Switch]) -> Bool {
-  switches.all_distinct(switch => switch.value)
-    and every switch in switches { modes.get(switch.value) == switch.to.other }
 }

@@ -4,10 +4,13 @@
 part lemmas/pins
 
 import ./graph {
-  Direction, Graph, Mode, Pinned, Switch, eager_all_the_way, is_sound, reaches,
-  reaches_its_neighbors,
+  Graph, Mode, Pinned, Switch, eager_all_the_way, is_sound, reaches, reaches_its_neighbors,
 }
-import ./order { after, flipped, is_direct, is_safe_order, switches_for }
+import ./order { switches_for }
+import ./switches {
+  after, flipped, is_allowed_order, is_direct, is_safe_order, make, only_switches_change_modes,
+  pull,
+}
 
 // Returns the switches that put a value in a mode, or fails with a pinned value that's in the way.
 pub fn switches_to(graph: Graph, value: Size, mode: Mode) -> List<Switch> fails Pinned {
@@ -86,17 +89,6 @@ pub fn pin(edit graph: Graph, value: Size, mode: Mode) -> List<Switch> fails Pin
   switches
 }
 
-pub fn make(edit graph: Graph, switches: [Switch]) {
-  proved require is_allowed_order(graph, switches)
-  claim graph.modes == after(old graph.modes, switches)
-  claim graph.inputs == old graph.inputs and graph.pins == old graph.pins
-  claim graph.ranks == old graph.ranks
-
-  for switch in switches {
-    graph.apply(switch) catch _ { panic("the switches are in a safe order, and break no pin") }
-  }
-}
-
 // The values that have to switch if these are to be in this mode. The search stops at those that
 // are in it already, so a pin costs no more in a large graph than in a small one.
 fn dragged(graph: Graph, values: [Size], mode: Mode) -> List<Size> {
@@ -148,12 +140,6 @@ fn dragged(graph: Graph, values: [Size], mode: Mode) -> List<Size> {
   found
 }
 
-// Which neighbors have to be in this mode whenever a value is.
-pub table pull(mode: Mode) -> Direction {
-  :eager     => :to_inputs
-  :on_demand => :to_dependents
-}
-
 // All that an eager value depends on is eager, and all that depends on an on-demand one is on
 // demand.
 pub spec fn follows(graph: Graph, values: [Size], mode: Mode, other: Int) -> Bool {
@@ -191,13 +177,6 @@ spec fn must_follow(graph: Graph, value: Size, mode: Mode, other: Size) -> Bool 
   }
 }
 
-// The switches are in a safe order, and none is of a pinned value.
-pub spec fn is_allowed_order(graph: Graph, switches: [Switch]) -> Bool {
-  is_safe_order(graph.inputs, graph.modes, switches) and every switch in switches {
-    switch.value < graph.size() and graph.pins[switch.value] is none
-  }
-}
-
 // Any safe way to put this value in this mode has at least `count` switches.
 pub spec fn takes_at_least(graph: Graph, value: Int, mode: Mode, count: Int) -> Bool {
   every rival: List<Switch> {
@@ -226,9 +205,4 @@ proof fn dragged_values_must_switch(graph: Graph, value: Size, mode: Mode, switc
 
     pigeonhole(switches, switch => switch.value, rival.map(each => each.value))
   }
-}
-
-pub proof fn only_switches_change_modes(modes: [Mode], switches: [Switch], value: Size) {
-  require value < modes.size
-  claim after(modes, switches)[value] == modes[value] or switches.map(each => each.value).has(value)
 }

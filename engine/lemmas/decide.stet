@@ -119,7 +119,7 @@ proof fn stopping_early_saves_no_more(
     prove every value in 0..graph.size() {
       early[value] == graph.modes[value] or (graph.pins[value] is none and not is_held[value])
     } by {
-      pins.only_switches_change_modes(graph.modes, switches[..count], value)
+      only_switches_change_modes(graph.modes, switches[..count], value)
     }
 
     prove is_option(graph, is_held, early)
