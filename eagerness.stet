@@ -6,11 +6,12 @@ pub module
 import ./engine/decide {
   Price, is_cheapest, is_in_order, is_longest_paying_start, saved_by, saves_too_much, spent_on,
 }
+import ./engine/drag { is_in_the_way }
 import ./engine/edits { Edit, could_keep_pins, modes_for }
 import ./engine/fading
 import ./engine/graph { Graph, Pinned, Switch, Unsound, by_key, sorted_by_key }
 import ./engine/loops { Loop, closes_a_loop, is_loop }
-import ./engine/pins { is_in_the_way, takes_at_least }
+import ./engine/pins { takes_at_least }
 import ./engine/pricing { Traffic, Usage }
 import ./engine/switches { after, is_allowed_order, is_direct }
 import ./engine/warm_up { is_held }

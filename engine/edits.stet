@@ -2,9 +2,9 @@
 
 part lemmas/edits
 
+import ./drag { dragged_modes, is_forbidden, is_in_the_way }
 import ./graph { Graph, Mode, Pinned, Switch, is_sound, keeps_pins }
 import ./loops { Loop, Move, closes_a_loop, is_loop, move_for }
-import ./pins { dragged_modes, is_forbidden, is_in_the_way }
 import ./switches { after, is_allowed_order, is_direct, make }
 
 // All that it takes to give a value these inputs.
@@ -58,15 +58,15 @@ fn switches_for_inputs(graph: Graph, value: Size, inputs: [Size]) -> List<Switch
   // All that an eager input depends on is eager already.
   prove every other in 0..graph.size() {
     if (every input in inputs { graph.modes[input] == :eager })
-        and pins.follows(graph, inputs, :eager, other) {
+        and drag.follows(graph, inputs, :eager, other) {
       graph.modes[other] == :eager
     }
   } by {
-    pins.followers_share_the_mode(graph, graph.modes, inputs, :eager, other)
+    drag.followers_share_the_mode(graph, graph.modes, inputs, :eager, other)
   }
 
-  pins.switches_to_all(graph, inputs, :eager) catch _ {
-    pins.switches_to_all(graph, [value], :on_demand)
+  drag.switches_to_all(graph, inputs, :eager) catch _ {
+    drag.switches_to_all(graph, [value], :on_demand)
   }
 }
 

@@ -1,5 +1,5 @@
 // What plans, pins and edits all do with a list of switches, and what their claims say of one.
-// agenda.stet puts a plan's switches in order, and order.stet those of a pin or an edit.
+// agenda.stet puts a plan's switches in order, and drag.stet those of a pin or an edit.
 
 import ./graph { Direction, Graph, Mode, Switch, is_sound }
 

@@ -13,6 +13,7 @@ test "any sound boundary is reached by safe steps, in whatever order its values 
     }
 
     rng.shuffle(edit values)
-    expect samples.follow(graph, switches_for(graph, values)) == target
+    priorities = List.filled_by(6, value => (rng.below(3), value))
+    expect samples.follow(graph, best_first(graph, values, priorities)) == target
   }
 }
