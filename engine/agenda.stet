@@ -5,9 +5,13 @@ part lemmas/agenda
 import ./graph { Graph, Mode, Switch, is_sound }
 import ./switches { after, flipped, is_direct, is_safe_order, pull }
 
-// What a value's switch costs less what it saves, and then when the value was added. The lowest
-// goes first.
-pub type Priority = (Int, Int)
+// A switch's gain is what it saves less what it costs. The serial says when its value was added.
+pub data Priority { gain: Int, serial: Int }
+
+// The greatest gain goes first, and among equal gains the value that was added first.
+fn Priority.is_behind(self, other: Priority) -> Bool {
+  (other.gain, @serial) > (@gain, other.serial)
+}
 
 // Returns the switches that put each of `values` in its other mode. They go by priority, except
 // that just before each come any others that it waits for, listed in the same way.
@@ -68,7 +72,7 @@ fn best_last(values: [Size], is_left: [Bool], priorities: [Priority]) -> List<Si
   claim every value: Size { result.has(value) == (values.has(value) and is_left[value]) }
 
   var queue = values.filter(value => is_left[value])
-  queue.sort_with((a, b) => priorities[a] > priorities[b])
+  queue.sort_with((a, b) => priorities[a].is_behind(priorities[b]))
   queue
 }
 
@@ -110,9 +114,13 @@ spec fn is_path(graph: Graph, priorities: [Priority], is_left: [Bool], path: [Si
       and may_follow(graph, path.get(at - 1), value)
       and every other, left in is_left {
         not (left and may_follow(graph, path.get(at - 1), other))
-          or priorities[value] <= priorities[other]
+          or is_as_good(priorities[value], priorities[other])
       }
   }
+}
+
+spec fn is_as_good(ours: Priority, theirs: Priority) -> Bool {
+  ours.gain > theirs.gain or (ours.gain == theirs.gain and ours.serial <= theirs.serial)
 }
 
 // Any value may start a path.

@@ -13,7 +13,7 @@ test "any sound boundary is reached by safe steps, in whatever order its values 
     }
 
     rng.shuffle(edit values)
-    priorities = List.filled_by(6, value => (rng.below(3), value))
+    priorities = List.filled_by(6, value => Priority { gain: rng.below(3), serial: value })
     expect samples.follow(graph, best_first(graph, values, priorities)) == target
   }
 }

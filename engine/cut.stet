@@ -1,8 +1,8 @@
-// Finds the eager set with the greatest total gain, as a minimum cut.
+// Finds the eager set with the greatest total worth, as a minimum cut.
 //
-// A value that gains from being eager can only be so if its inputs are, so it passes its surplus to
-// them, to pay for those that lose by it. Once no surplus can reach a debt, the values that can't
-// reach one are the best set. This is push-relabel in sweeps, without a source or a sink. The
+// A value that's better off eager can only be so if its inputs are, so it passes its surplus to
+// them, to pay for those that are worse off. Once no surplus can reach a debt, the values that
+// can't reach one are the best set. This is push-relabel in sweeps, without a source or a sink. The
 // package `graph` has a maximum flow too, but its 32-bit capacities only hold 71 minutes of
 // microseconds.
 
@@ -11,17 +11,17 @@ import ./graph { Graph, Mode }
 // What a value pays toward its input number `place`.
 pub data Payment { value: Size, place: Size, amount: i128 }
 
-// The payments are the maximum flow, which is the evidence that no other modes gain more.
+// The payments are the maximum flow, which is the evidence that no other modes are worth more.
 // `work` counts the values and arcs that were looked at, so that a test needs no clock.
 pub data Cut { modes: List<Mode>, payments: List<Payment>, work: Int = 0 }
 
-// `gains` says how much better off each value is when it's eager, and may be negative.
-pub fn minimum_cut(graph: Graph, gains: [i128]) -> Cut {
-  require gains.size == graph.size()
+// A value's worth is how much better off it is when it's eager, and may be negative.
+pub fn minimum_cut(graph: Graph, worths: [i128]) -> Cut {
+  require worths.size == graph.size()
 
   // Each way of steering the surpluses is slow on some graphs, so they take turns. The search ends
   // because a round by the shortest ways always pays some debt, and no round adds to one.
-  var network = Network.new(graph.inputs, gains), round = 0
+  var network = Network.new(graph.inputs, worths), round = 0
   loop {
     round += 1
     if round % 3 == 0 { network.find_widest_ways() } else { network.find_shortest_ways() }
@@ -36,7 +36,7 @@ pub fn minimum_cut(graph: Graph, gains: [i128]) -> Cut {
   }
 
   modes =
-    network.distances.map(distance => if distance == gains.size { Mode.eager } else { :on_demand })
+    network.distances.map(distance => if distance == worths.size { Mode.eager } else { :on_demand })
   Cut { modes, payments: take network.payments, work: network.work }
 }
 
@@ -60,7 +60,7 @@ type Network {
   work_limit: Int = 0,
 }
 
-fn Network.new(inputs: [List<Size>], gains: [i128]) -> Network {
+fn Network.new(inputs: [List<Size>], worths: [i128]) -> Network {
   var arcs = List.filled(inputs.size, List<Arc>()), payments = List<Payment>()
   for value, its_inputs in inputs {
     for place, input in its_inputs {
@@ -73,7 +73,7 @@ fn Network.new(inputs: [List<Size>], gains: [i128]) -> Network {
   Network {
     arcs,
     payments,
-    balances: copy gains,
+    balances: copy worths,
     distances: List.filled(inputs.size, 0),
     arcs_tried: List.filled(inputs.size, 0),
     active: [],

@@ -4,10 +4,10 @@ import ./graph { Graph }
 import ./samples
 import ./verify
 
-fn total_gain(gains: [i128], modes: [Mode]) -> i128 {
+fn summed_worth(worths: [i128], modes: [Mode]) -> i128 {
   var total: i128 = 0
   for value, mode in modes {
-    if mode == :eager { total += gains[value] }
+    if mode == :eager { total += worths[value] }
   }
 
   total
@@ -24,29 +24,29 @@ test "two values can share the cost of an input that neither could pay for" {
 
 test "an empty graph has an empty cut" { expect minimum_cut(Graph.new(), []).modes == [] }
 
-test "no sound boundary gains more" (seed: Int) {
+test "no sound boundary is worth more" (seed: Int) {
   var rng = random.new(seed)
   graph = samples.random_graph(edit rng, 8)
   scale = i128(1) << rng.below(100)
-  gains = List.filled_by(8, _ => scale * rng.between(-9, 9))
+  worths = List.filled_by(8, _ => scale * rng.between(-9, 9))
   boundaries = samples.sound_boundaries(graph)
-  cut = minimum_cut(graph, gains)
+  cut = minimum_cut(graph, worths)
   expect boundaries.has(cut.modes)
-  expect boundaries.all(modes => total_gain(gains, modes) <= total_gain(gains, cut.modes))
+  expect boundaries.all(modes => summed_worth(worths, modes) <= summed_worth(worths, cut.modes))
 }
 
 test "on larger graphs, it agrees with the standard library's maximum flow" (size: u8, seed: Int) {
   var rng = random.new(seed)
   graph = samples.random_graph(edit rng, size)
 
-  // Inputs tend to lose and dependents to gain, or there would be little to pay for.
-  gains = List.filled_by(size, value => i128(rng.between(-300, 300) + 2 * value - size))
+  // Inputs tend to be worse off eager and dependents better, or there would be little to pay for.
+  worths = List.filled_by(size, value => i128(rng.between(-300, 300) + 2 * value - size))
   source = graph.size()
   sink = source + 1
   var edges = List<(Int, Int)>(), capacities = List<u32>()
-  for value, gain in gains {
-    edges.push(if gain > 0 { (source, value) } else { (value, sink) })
-    capacities.push(u32(gain.abs()))
+  for value, worth in worths {
+    edges.push(if worth > 0 { (source, value) } else { (value, sink) })
+    capacities.push(u32(worth.abs()))
     for input in graph.inputs[value] {
       edges.push((value, input))
       capacities.push(u32.max_value())
@@ -54,8 +54,8 @@ test "on larger graphs, it agrees with the standard library's maximum flow" (siz
   }
 
   network = flows.Network.from_edges(sink + 1, edges) else panic("the edges are in range")
-  best = gains.sum(gain => max(gain, 0)) - network.max_flow(source, sink, capacities).total
-  expect total_gain(gains, minimum_cut(graph, gains).modes) == best
+  best = worths.sum(worth => max(worth, 0)) - network.max_flow(source, sink, capacities).total
+  expect summed_worth(worths, minimum_cut(graph, worths).modes) == best
 }
 
 // It's zero half of the time, and otherwise has any sign and size up to a million.
@@ -80,27 +80,27 @@ fn repeating_graph(edit rng: random.Rng, period: Int, size: Size) -> Graph {
   graph
 }
 
-// The gains cancel out in each period, apart from what's laid over them. So a little is left at
+// The worths cancel out in each period, apart from what's laid over them. So a little is left at
 // many values, and has far to go.
-fn repeating_gains(edit rng: random.Rng, period: Int, size: Size) -> List<i128> {
+fn repeating_worths(edit rng: random.Rng, period: Int, size: Size) -> List<i128> {
   swing = if rng.chance(0.7) { 1_000_000 } else { 0 }
   levels = List.filled_by(period, _ => rng.between(-2, 2) * swing)
   bias = any_amount(edit rng) - levels.sum()
   slope = any_amount(edit rng)
   noise = any_amount(edit rng).abs()
-  var gains = List.filled_by(size, value => {
+  var worths = List.filled_by(size, value => {
     trend = slope * (2 * value - size) / size
     levels[value % period] * period + bias + trend + rng.between(-noise, noise)
   })
 
-  gains[0] += any_amount(edit rng) * size
-  gains[size - 1] += any_amount(edit rng) * size
+  worths[0] += any_amount(edit rng) * size
+  worths[size - 1] += any_amount(edit rng) * size
 
   // As in a real plan, none is zero.
-  gains.map(gain => i128(2 * gain - 1))
+  worths.map(worth => i128(2 * worth - 1))
 }
 
-// Draws a long graph and its gains for each seed, lets `reshape` change them, and expects the
+// Draws a long graph and its worths for each seed, lets `reshape` change them, and expects the
 // search to find the best cut in a few hundred passes at most. Half of them take about 4, and a
 // search that's quadratic takes thousands. The seeds are fixed, since no simple search is quick on
 // every graph: see "Size" in the README.
@@ -110,24 +110,24 @@ fn expect_few_passes(seeds: Int, reshape: fn(edit random.Rng, edit Graph, edit L
     var rng = random.new(seed)
     period = 1 + rng.below(4)
     var graph = repeating_graph(edit rng, period, size)
-    var gains = repeating_gains(edit rng, period, size)
-    reshape(edit rng, edit graph, edit gains)
-    cut = minimum_cut(graph, gains)
-    expect verify.is_best(graph, List.filled(graph.size(), false), gains, cut)
+    var worths = repeating_worths(edit rng, period, size)
+    reshape(edit rng, edit graph, edit worths)
+    cut = minimum_cut(graph, worths)
+    expect verify.is_best(graph, List.filled(graph.size(), false), worths, cut)
     passes = cut.work / (graph.size() + cut.payments.size)
     expect passes <= 300
   }
 }
 
-test "the search takes a few hundred passes over a long graph at most, whatever the gains" {
+test "the search takes a few hundred passes over a long graph at most, whatever the worths" {
   set_time_limit(120s)
   expect_few_passes(1_000, (_, _, _) => {})
 }
 
-fn shuffle_numbers(edit rng: random.Rng, edit graph: Graph, edit gains: List<i128>) {
+fn shuffle_numbers(edit rng: random.Rng, edit graph: Graph, edit worths: List<i128>) {
   (mixed, numbers) = samples.shuffled(graph, edit rng)
   graph = mixed
-  gains = samples.renumbered(gains, numbers)
+  worths = samples.renumbered(worths, numbers)
 }
 
 test "the search is as quick when edits have left the numbers in no order" {
@@ -145,7 +145,7 @@ fn any_run(edit rng: random.Rng, size: Size) -> List<Size> {
 
 // Adds inputs that many values share, and summaries of many values. Each is a shortcut between
 // values that are far apart, but only a little can pass through it to each of them.
-fn add_shared_values(edit rng: random.Rng, edit graph: Graph, edit gains: List<i128>) {
+fn add_shared_values(edit rng: random.Rng, edit graph: Graph, edit worths: List<i128>) {
   size = graph.size()
   for _ in 0..1 + rng.below(4) {
     run = any_run(edit rng, size)
@@ -153,12 +153,12 @@ fn add_shared_values(edit rng: random.Rng, edit graph: Graph, edit gains: List<i
     shared = graph.size()
     if rng.chance(0.5) {
       graph.add(run)
-      gains.push(amount)
+      worths.push(amount)
     } else {
       graph.add([])
       graph.move(:to_inputs, Set.of([shared]))
       for value in run { graph.rewire(value, graph.inputs[value] + [shared]) }
-      gains.push(-amount)
+      worths.push(-amount)
     }
   }
 }
@@ -172,7 +172,7 @@ test "the search is as quick when a long graph has shared inputs and summaries" 
 test "of the best sets, it always finds the largest" (seed: Int) {
   var rng = random.new(seed)
   graph = repeating_graph(edit rng, 1 + rng.below(4), 500)
-  gains = List.filled_by(500, value => i128(rng.between(-2, 2) + value / 250 * 2 - 1))
-  without_ties = gains.map(gain => 1_000 * gain + 1)
-  expect minimum_cut(graph, gains).modes == minimum_cut(graph, without_ties).modes
+  worths = List.filled_by(500, value => i128(rng.between(-2, 2) + value / 250 * 2 - 1))
+  without_ties = worths.map(worth => 1_000 * worth + 1)
+  expect minimum_cut(graph, worths).modes == minimum_cut(graph, without_ties).modes
 }

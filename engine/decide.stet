@@ -6,7 +6,7 @@ import ./agenda { Priority, best_first, goes_by_priority }
 import ./cut { minimum_cut }
 import ./graph { Graph, Mode, Switch }
 import ./switches { after, flipped, is_allowed_order, is_direct, only_switches_change_modes }
-import ./verify { gained, is_best, is_candidate, share }
+import ./verify { total_worth, is_best, is_candidate, share }
 
 // The longest Duration, which is about 36,000 years. Arithmetic on Durations would silently stop
 // there, so amounts are plain microseconds until they're known to fit.
@@ -93,14 +93,13 @@ pub fn decide(graph: Graph, is_held: [Bool], prices: [Price], serials: [Int]) ->
   }
 }
 
-// The greatest gain goes first, and among equal gains the value that was added first.
 fn priorities(modes: [Mode], prices: [Price], serials: [Int]) -> List<Priority> {
   require modes.size == prices.size, serials.size == prices.size
   claim result == by_gain(modes, prices, serials)
 
-  List.filled_by(prices.size, value => {
-    price = prices[value]
-    (price.of(modes[value].other) + price.switching - price.of(modes[value]), serials[value])
+  List.filled_by(prices.size, value => Priority {
+    gain: prices[value].gain(modes[value]),
+    serial: serials[value],
   })
 }
 
@@ -146,33 +145,33 @@ fn cheapest_modes(graph: Graph, is_held: [Bool], prices: [Price]) -> List<Mode> 
   claim is_cheapest(graph, is_held, prices, result)
 
   is_fixed = List.filled_by(graph.size(), value => is_held[value] or graph.pins[value] is not none)
-  gains =
-    List.filled_by(graph.size(), value => gain(prices[value], graph.modes[value], prices.size + 1))
-  cut = minimum_cut(graph, with_anchors(gains, graph.modes, is_fixed))
-  if not is_best(graph, is_fixed, gains, cut) { panic("the search didn't find a minimum cut") }
+  worths =
+    List.filled_by(graph.size(), value => worth(prices[value], graph.modes[value], prices.size + 1))
+  cut = minimum_cut(graph, with_anchors(worths, graph.modes, is_fixed))
+  if not is_best(graph, is_fixed, worths, cut) { panic("the search didn't find a minimum cut") }
   prove every rival: List<Mode> {
     if is_option(graph, is_held, rival) { is_no_worse(prices, graph.modes, cut.modes, rival) }
   } by {
-    more_gain_is_no_worse(prices, graph.modes, gains, cut.modes, rival)
+    more_worth_is_no_worse(prices, graph.modes, worths, cut.modes, rival)
   }
 
   cut.modes
 }
 
-// How much better off a value is when it's eager. A switch counts one extra unit against itself,
-// so a tie leaves things alone. A microsecond is `scale` units, which is more than all those add up
-// to.
-fn gain(price: Price, mode: Mode, scale: Int) -> i128 {
+// How much better off a value is when it's eager, in the cut's units. A switch counts one extra
+// unit against itself, so a tie leaves things alone. A microsecond is `scale` units, which is more
+// than all those add up to.
+fn worth(price: Price, mode: Mode, scale: Int) -> i128 {
   barrier = i128(price.switching) * scale + 1
   (i128(price.on_demand) - price.eager) * scale + if mode == :eager { barrier } else { -barrier }
 }
 
-// Gives each fixed value more to lose by switching than all the values together could gain.
-fn with_anchors(gains: [i128], modes: [Mode], is_fixed: [Bool]) -> List<i128> {
-  anchor = gains.sum(each => each.abs()) + 1
-  List.filled_by(gains.size, value => {
+// Gives each fixed value more to lose by switching than all the values together are worth.
+fn with_anchors(worths: [i128], modes: [Mode], is_fixed: [Bool]) -> List<i128> {
+  anchor = worths.sum(each => each.abs()) + 1
+  List.filled_by(worths.size, value => {
     if not is_fixed[value] {
-      gains[value]
+      worths[value]
     } else if modes[value] == :eager {
       anchor
     } else {
@@ -187,6 +186,9 @@ fn Price.of(self, mode: Mode) -> Micros {
     :on_demand => @on_demand
   }
 }
+
+// What leaving this mode would save, less what that would cost.
+fn Price.gain(self, mode: Mode) -> Int { @of(mode) - @of(mode.other) - @switching }
 
 // A Duration couldn't hold what the cheapest boundary saves, so there's no way to state the answer.
 pub spec fn saves_too_much(graph: Graph, is_held: [Bool], prices: [Price]) -> Bool {
@@ -227,12 +229,12 @@ pub spec fn is_in_order(graph: Graph, prices: [Price], serials: [Int], switches:
   )
 }
 
-spec fn by_gain(modes: [Mode], prices: [Price], serials: [Int]) -> [(Int, Int)] {
+spec fn by_gain(modes: [Mode], prices: [Price], serials: [Int]) -> [Priority] {
   range_list(0, prices.size).map(value => {
     price = prices[value]
     eager_saves = price.on_demand - price.eager
     saving = if modes.get(value) == :on_demand { eager_saves } else { -eager_saves }
-    (-(saving - price.switching), serials.get(value) else 0)
+    Priority { gain: saving - price.switching, serial: serials.get(value) else 0 }
   })
 }
 

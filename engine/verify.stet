@@ -6,22 +6,26 @@ import ./graph { Graph, Mode, is_sound }
 // A payment to an input never lowers the total of a sound eager set, since a set that has the payer
 // has the input too. So if the payments leave this set's total as it was, and leave it with every
 // surplus and no debt, then no other set can do better.
-pub fn is_best(graph: Graph, is_fixed: [Bool], gains: [i128], cut: Cut) -> Bool {
-  require is_fixed.size == graph.size(), gains.size == graph.size()
+pub fn is_best(graph: Graph, is_fixed: [Bool], worths: [i128], cut: Cut) -> Bool {
+  require is_fixed.size == graph.size(), worths.size == graph.size()
   claim if result { is_candidate(graph, is_fixed, cut.modes) }
   claim if result {
     every rival: List<Mode> {
-      if is_candidate(graph, is_fixed, rival) { gained(gains, rival) <= gained(gains, cut.modes) }
+      if is_candidate(graph, is_fixed, rival) {
+        total_worth(worths, rival) <= total_worth(worths, cut.modes)
+      }
     }
   }
 
   modes = cut.modes
   if not check_candidate(graph, is_fixed, modes) { return false }
-  var balances = copy gains
+  var balances = copy worths
   for payment in cut.payments {
-    invariant gained(balances, modes) == gained(gains, modes)
+    invariant total_worth(balances, modes) == total_worth(worths, modes)
     invariant every rival: List<Mode> {
-      if is_sound(graph.inputs, rival) { gained(gains, rival) <= gained(balances, rival) }
+      if is_sound(graph.inputs, rival) {
+        total_worth(worths, rival) <= total_worth(balances, rival)
+      }
     }
 
     input = graph.inputs[payment.value][payment.place]
@@ -36,7 +40,9 @@ pub fn is_best(graph: Graph, is_fixed: [Bool], gains: [i128], cut: Cut) -> Bool 
   }
 
   prove every rival: List<Mode> {
-    if is_candidate(graph, is_fixed, rival) { gained(balances, rival) <= gained(balances, modes) }
+    if is_candidate(graph, is_fixed, rival) {
+      total_worth(balances, rival) <= total_worth(balances, modes)
+    }
   }
 
   true
@@ -53,14 +59,14 @@ fn add(edit balances: List<i128>, value: Size, amount: i128) {
   require value < balances.size
   claim balances.size == old balances.size
   claim every modes: List<Mode> {
-    gained(balances, modes)
-      == gained(old balances, modes) + if modes.get(value) == :eager { amount } else { 0 }
+    total_worth(balances, modes)
+      == total_worth(old balances, modes) + if modes.get(value) == :eager { amount } else { 0 }
   }
 
   balances[value] += amount
   prove every modes: List<Mode> {
-    gained(balances, modes)
-      == gained(old balances, modes) + if modes.get(value) == :eager { amount } else { 0 }
+    total_worth(balances, modes)
+      == total_worth(old balances, modes) + if modes.get(value) == :eager { amount } else { 0 }
   } by {
     sum_differs_at(
       range_list(0, balances.size),
@@ -91,11 +97,11 @@ pub spec fn is_candidate(graph: Graph, is_fixed: [Bool], modes: [Mode]) -> Bool 
     and every value in 0..modes.size { not is_fixed[value] or modes[value] == graph.modes[value] }
 }
 
-// The sum of the eager values' gains.
-pub spec fn gained(gains: [i128], modes: [Mode]) -> Int {
-  range_list(0, gains.size).sum(value => share(gains, modes, value))
+// The sum of the eager values' worths.
+pub spec fn total_worth(worths: [i128], modes: [Mode]) -> Int {
+  range_list(0, worths.size).sum(value => share(worths, modes, value))
 }
 
-pub spec fn share(gains: [i128], modes: [Mode], value: Int) -> Int {
-  if modes.get(value) == :eager and gains.get(value) is some(gain) { gain } else { 0 }
+pub spec fn share(worths: [i128], modes: [Mode], value: Int) -> Int {
+  if modes.get(value) == :eager and worths.get(value) is some(worth) { worth } else { 0 }
 }

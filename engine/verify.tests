@@ -5,16 +5,19 @@ import ./samples
 test "it accepts what the search finds" (size: u8, seed: Int) {
   var rng = random.new(seed)
   graph = samples.random_graph(edit rng, size)
-  gains = List.filled_by(size, value => i128(rng.between(-300, 300) + 2 * value - size))
-  expect is_best(graph, List.filled(size, false), gains, minimum_cut(graph, gains))
+  worths = List.filled_by(size, value => i128(rng.between(-300, 300) + 2 * value - size))
+  expect is_best(graph, List.filled(size, false), worths, minimum_cut(graph, worths))
 }
 
 // Value 1 needs value 0, both are on demand, and value 1 pays this much toward value 0.
-fn accepts(gains: [i128], is_fixed: [Bool], modes: List<Mode>, amount: i128) -> Bool {
+fn accepts(worths: [i128], is_fixed: [Bool], modes: List<Mode>, amount: i128) -> Bool {
   var graph = Graph.new()
   graph.add([])
   graph.add([0])
-  is_best(graph, is_fixed, gains, Cut { modes, payments: [Payment { value: 1, place: 0, amount }] })
+  is_best(graph, is_fixed, worths, Cut {
+    modes,
+    payments: [Payment { value: 1, place: 0, amount }],
+  })
 }
 
 test accepts {

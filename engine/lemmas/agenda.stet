@@ -39,7 +39,9 @@ spec fn descends(graph: Graph, path: [Size]) -> Bool {
 
 spec fn is_best_last(priorities: [Priority], queue: [Size]) -> Bool {
   (every value in queue { value < priorities.size }) and every later in 0..queue.size {
-    every earlier in 0..later { priorities[queue[later]] <= priorities[queue[earlier]] }
+    every earlier in 0..later {
+      is_as_good(priorities[queue[later]], priorities[queue[earlier]])
+    }
   }
 }
 

@@ -1,52 +1,52 @@
-// Why the boundary with the greatest gain is the cheapest one, and what a switch adds to its cost.
+// Why the boundary with the greatest worth is the cheapest one, and what a switch adds to its cost.
 
 part of decide
 
-// What `gain` works out, with no limit on its size.
-spec fn exact_gain(price: Price, mode: Mode, scale: Int) -> Int {
+// What `worth` works out, with no limit on its size.
+spec fn exact_worth(price: Price, mode: Mode, scale: Int) -> Int {
   barrier = price.switching * scale + 1
   (price.on_demand - price.eager) * scale + if mode == :eager { barrier } else { -barrier }
 }
 
-proof fn more_gain_is_no_worse(
+proof fn more_worth_is_no_worse(
   prices: [Price],
   from: [Mode],
-  gains: [i128],
+  worths: [i128],
   modes: [Mode],
   rival: [Mode],
 ) {
   require from.size == prices.size,
-    gains.size == prices.size,
+    worths.size == prices.size,
     modes.size == prices.size,
     rival.size == prices.size
   require every value, price in prices {
-    gains[value] == exact_gain(price, from[value], prices.size + 1)
+    worths[value] == exact_worth(price, from[value], prices.size + 1)
   }
 
-  require gained(gains, rival) <= gained(gains, modes)
+  require total_worth(worths, rival) <= total_worth(worths, modes)
   claim is_no_worse(prices, from, modes, rival)
 
-  gain_is_cost_saved(prices, from, gains, modes, rival, prices.size + 1, prices.size)
+  worth_is_cost_saved(prices, from, worths, modes, rival, prices.size + 1, prices.size)
 }
 
-// Among the first `count` values, what one boundary gains over another is what it saves.
-proof fn gain_is_cost_saved(
+// Among the first `count` values, what one boundary is worth beyond another is what it saves.
+proof fn worth_is_cost_saved(
   prices: [Price],
   from: [Mode],
-  gains: [i128],
+  worths: [i128],
   modes: [Mode],
   rival: [Mode],
   scale: Int,
   count: Int,
 ) {
   require from.size == prices.size,
-    gains.size == prices.size,
+    worths.size == prices.size,
     modes.size == prices.size,
     rival.size == prices.size
-  require every value, price in prices { gains[value] == exact_gain(price, from[value], scale) }
+  require every value, price in prices { worths[value] == exact_worth(price, from[value], scale) }
   require 0 <= count <= prices.size
-  claim range_list(0, count).sum(value => share(gains, modes, value))
-      - range_list(0, count).sum(value => share(gains, rival, value))
+  claim range_list(0, count).sum(value => share(worths, modes, value))
+      - range_list(0, count).sum(value => share(worths, rival, value))
     == scale * (
       running_cost(prices[..count], rival) + switching_cost(prices[..count], from, rival)
         - running_cost(prices[..count], modes) - switching_cost(prices[..count], from, modes)
@@ -55,7 +55,7 @@ proof fn gain_is_cost_saved(
       - switch_count(from[..count], modes)
 
   if count > 0 {
-    gain_is_cost_saved(prices, from, gains, modes, rival, scale, count - 1)
+    worth_is_cost_saved(prices, from, worths, modes, rival, scale, count - 1)
   }
 }
 
