@@ -2,11 +2,24 @@
 //
 // A value that's better off eager can only be so if its inputs are, so it passes its surplus to
 // them, to pay for those that are worse off. Once no surplus can reach a debt, the values that
-// can't reach one are the best set. This is push-relabel in sweeps, without a source or a sink. The
-// package `graph` has a maximum flow too, but its 32-bit capacities only hold 71 minutes of
+// can't reach one are the best set.
+//
+// This is push-relabel, without a source or a sink. Each round gives the values heights, and lets
+// the surpluses run down them for a while. Most rounds take their heights from the shortest ways to
+// a debt. Those are slow through a narrow shortcut, so every few rounds the widest ways are used
+// instead. The network is then mirrored, so that the debts travel toward the surpluses until the
+// next such round.
+//
+// The package `graph` has a maximum flow too, but its 32-bit capacities only hold 71 minutes of
 // microseconds.
 
 import ./graph { Graph, Mode }
+
+// A cycle's last round takes the widest ways, and then mirrors the network. That costs more than
+// the others, so two cheap rounds come first, which is all that many graphs need. With only one,
+// the typical long graph in cut.tests took 5 passes and not 3, and more than two made little
+// difference.
+const rounds_per_cycle = 3
 
 // What a value pays toward its input number `place`.
 pub data Payment { value: Size, place: Size, amount: i128 }
@@ -19,15 +32,16 @@ pub data Cut { modes: List<Mode>, payments: List<Payment>, work: Int = 0 }
 pub fn minimum_cut(graph: Graph, worths: [i128]) -> Cut {
   require worths.size == graph.size()
 
-  // Each way of steering the surpluses is slow on some graphs, so they take turns. The search ends
-  // because a round by the shortest ways always pays some debt, and no round adds to one.
+  // The search ends because a round by the shortest ways always pays some debt, and no round adds
+  // to one.
   var network = Network.new(graph.inputs, worths), round = 0
   loop {
     round += 1
-    if round % 3 == 0 { network.find_widest_ways() } else { network.find_shortest_ways() }
+    ends_cycle = round % rounds_per_cycle == 0
+    if ends_cycle { network.find_widest_ways() } else { network.find_shortest_ways() }
     if network.active.is_empty() { break }
     network.push_for_a_while()
-    if round % 3 == 0 { network.mirror() }
+    if ends_cycle { network.mirror() }
   }
 
   if network.is_mirrored {
@@ -35,8 +49,7 @@ pub fn minimum_cut(graph: Graph, worths: [i128]) -> Cut {
     network.find_shortest_ways()
   }
 
-  modes =
-    network.distances.map(distance => if distance == worths.size { Mode.eager } else { :on_demand })
+  modes = network.heights.map(height => if height == worths.size { Mode.eager } else { :on_demand })
   Cut { modes, payments: take network.payments, work: network.work }
 }
 
@@ -48,9 +61,9 @@ type Network {
   arcs: List<List<Arc>>,
   payments: List<Payment>,
   balances: List<i128>,
-  // A surplus only moves to a lower distance. The number of values means that no debt is in reach.
-  distances: List<Size>,
-  // How many of each value's arcs are known not to lead closer to a debt.
+  // A surplus only moves down. A height of the number of values means that no debt is in reach.
+  heights: List<Size>,
+  // How many of each value's arcs are known not to lead down.
   arcs_tried: List<Size>,
   // The values that have a surplus, and may still be able to pass it on.
   active: List<Size>,
@@ -74,18 +87,18 @@ fn Network.new(inputs: [List<Size>], worths: [i128]) -> Network {
     arcs,
     payments,
     balances: copy worths,
-    distances: List.filled(inputs.size, 0),
+    heights: List.filled(inputs.size, 0),
     arcs_tried: List.filled(inputs.size, 0),
     active: [],
   }
 }
 
-// Makes each distance the number of arcs to the nearest debt, by a breadth-first search.
+// Makes each height the number of arcs to the nearest debt, by a breadth-first search.
 fn Network.find_shortest_ways(edit self) {
   unreachable = @arcs.size
   var found = List<Size>(), done: Size = 0
   for value, balance in @balances {
-    @distances[value] = if balance < 0 { 0 } else { unreachable }
+    @heights[value] = if balance < 0 { 0 } else { unreachable }
     if balance < 0 { found.push(value) }
   }
 
@@ -95,9 +108,9 @@ fn Network.find_shortest_ways(edit self) {
   while found.get(done) is some(value) {
     if @balances[value] > 0 { @active.push(value) }
     for arc in @arcs[value] {
-      if @distances[arc.target] != unreachable { continue }
+      if @heights[arc.target] != unreachable { continue }
       if arc.is_unlimited and @payments[arc.payment].amount == 0 { continue }
-      @distances[arc.target] = @distances[value] + 1
+      @heights[arc.target] = @heights[value] + 1
       found.push(arc.target)
     }
 
@@ -112,7 +125,7 @@ type Way { width: i128, value: Size, found: Int }
 fn is_wider(a: Way, b: Way) -> Bool { (a.width, b.found) > (b.width, a.found) }
 
 // Numbers the values outward from the debts, always by the widest arc, and takes those numbers as
-// the distances. A value that many others share is a shortcut between them, but a narrow one, and a
+// the heights. A value that many others share is a shortcut between them, but a narrow one, and a
 // large surplus that took the shortest ways would have to pass through it a little at a time.
 fn Network.find_widest_ways(edit self) {
   unreachable = @arcs.size
@@ -127,23 +140,23 @@ fn Network.find_widest_ways(edit self) {
     }
   }
 
-  @distances.fill(unreachable)
+  @heights.fill(unreachable)
   @active.clear()
   while ways.pop(is_wider) is some(way) {
-    if @distances[way.value] != unreachable { continue }
-    @distances[way.value] = done
+    if @heights[way.value] != unreachable { continue }
+    @heights[way.value] = done
     done += 1
     if @balances[way.value] > 0 { @active.push(way.value) }
     for arc in @arcs[way.value] {
       width = if arc.is_unlimited { @payments[arc.payment].amount } else { i128.max_value() }
-      if width <= widths[arc.target] or @distances[arc.target] != unreachable { continue }
+      if width <= widths[arc.target] or @heights[arc.target] != unreachable { continue }
       widths[arc.target] = width
       ways.push(Way { width, value: arc.target, found }, is_wider)
       found += 1
     }
   }
 
-  for edit arcs in @arcs { arcs.sort_by_int(arc => @distances[arc.target]) }
+  for edit arcs in @arcs { arcs.sort_by_int(arc => @heights[arc.target]) }
   @arcs_tried.fill(0)
   @work += 2 * (@arcs.size + 2 * @payments.size)
 }
@@ -166,34 +179,39 @@ fn Network.push_for_a_while(edit self) {
   while @work < @work_limit and not @active.is_empty() { @sweep() }
 }
 
-// A value's place in a sweep.
-type Turn { distance: Size, value: Size }
+// A value whose surplus is waiting in a sweep.
+type Surplus { height: Size, value: Size }
 
-fn is_farther(a: Turn, b: Turn) -> Bool { a.distance > b.distance }
+fn is_higher(a: Surplus, b: Surplus) -> Bool { a.height > b.height }
 
-// Passes on the farthest surplus first, so that it collects the nearer ones and they travel as one.
+// Passes on the highest surplus first, so that it collects the lower ones and they travel as one.
 // A surplus that has to turn back waits for the next sweep, so that it can't hold up the others.
 fn Network.sweep(edit self) {
-  var turns = Heap.of(@active.map(value => Turn { distance: @distances[value], value }), is_farther)
+  var surpluses =
+    Heap.of(@active.map(value => Surplus { height: @heights[value], value }), is_higher)
   @active.clear()
-  while turns.pop(is_farther) is some(turn) {
-    while @next_arc(turn.value) is some(arc) {
+  while surpluses.pop(is_higher) is some(surplus) {
+    while @next_arc(surplus.value) is some(arc) {
       had_surplus = @balances[arc.target] > 0
-      @push(turn.value, arc)
+      @push(surplus.value, arc)
       if had_surplus or @balances[arc.target] <= 0 { continue }
-      next = Turn { distance: @distances[arc.target], value: arc.target }
-      if is_farther(turn, next) { turns.push(next, is_farther) } else { @active.push(next.value) }
+      next = Surplus { height: @heights[arc.target], value: arc.target }
+      if is_higher(surplus, next) {
+        surpluses.push(next, is_higher)
+      } else {
+        @active.push(next.value)
+      }
     }
   }
 }
 
-// Finds an open arc toward a debt, unless the value has no surplus, is cut off from every debt,
+// Finds an open arc that leads down, unless the value has no surplus, is cut off from every debt,
 // or would have to be relabeled after the round's limit.
 fn Network.next_arc(edit self, value: Size) -> Arc? {
-  while @balances[value] > 0 and @distances[value] < @arcs.size {
+  while @balances[value] > 0 and @heights[value] < @arcs.size {
     @work += 1
     if @arcs[value].get(@arcs_tried[value]) is some(arc) {
-      if @is_open(arc) and @distances[arc.target] < @distances[value] { return arc }
+      if @is_open(arc) and @heights[arc.target] < @heights[value] { return arc }
       @arcs_tried[value] += 1
     } else if @work < @work_limit {
       @relabel(value)
@@ -216,14 +234,14 @@ fn Network.push(edit self, value: Size, arc: Arc) {
   @balances[arc.target] += amount
 }
 
-// Raises the distance of a value that has no open arc to a nearer one.
+// Raises the height of a value that has no open arc to a lower one.
 fn Network.relabel(edit self, value: Size) {
-  var distance = @arcs.size
+  var height = @arcs.size
   for arc in @arcs[value] {
-    if @is_open(arc) { distance = min(distance, @distances[arc.target] + 1) }
+    if @is_open(arc) { height = min(height, @heights[arc.target] + 1) }
   }
 
-  @distances[value] = distance
+  @heights[value] = height
   @arcs_tried[value] = 0
   @work += @arcs[value].size
 

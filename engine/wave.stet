@@ -43,7 +43,7 @@ pub inline fn Wave.start(edit self, graph: Graph, direction: Direction, batch: [
   for at, origin in batch {
     invariant every value in 0..graph.size() {
       every bit in 0..64 {
-        has_bit(@held(value), bit) == (bit < at and batch[bit] == value)
+        has_bit(@bits_at(value), bit) == (bit < at and batch[bit] == value)
       }
     }
 
@@ -93,9 +93,9 @@ pub inline fn Wave.advance(edit self, graph: Graph, direction: Direction) -> (Si
   (value, bits)
 }
 
-inline fn send(edit held: u64, edit waiting: BitSet, turn: Size, bits: u64) {
-  if held == 0 { waiting.add(turn) }
-  held |= bits
+inline fn send(edit arrived: u64, edit waiting: BitSet, turn: Size, bits: u64) {
+  if arrived == 0 { waiting.add(turn) }
+  arrived |= bits
 }
 
 // This bit is on its way to this value.
@@ -106,8 +106,8 @@ pub spec fn Wave.will_bring(
   bit: Int,
   value: Int,
 ) -> Bool {
-  any holder in 0..@bits.size {
-    has_bit(@held(holder), bit) and reaches(graph, direction, holder, value)
+  any carrier in 0..@bits.size {
+    has_bit(@bits_at(carrier), bit) and reaches(graph, direction, carrier, value)
   }
 }
 
@@ -134,7 +134,7 @@ pub spec fn Wave.has_delivered(
 }
 
 // The bits that have arrived at a value.
-pub spec fn Wave.held(self, value: Int) -> u64 { @bits.get(@turns.of.get(value) else -1) else 0 }
+pub spec fn Wave.bits_at(self, value: Int) -> u64 { @bits.get(@turns.of.get(value) else -1) else 0 }
 
 pub spec fn Wave.is_still(self, graph: Graph, direction: Direction) -> Bool {
   @turns.suit(graph, direction)

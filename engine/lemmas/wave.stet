@@ -10,27 +10,27 @@ proof fn first_in_turn_is_delivered(
   value: Size,
 ) {
   require value < graph.size(), before.bits.size == graph.size(), after.bits.size == graph.size()
-  require before.held(value) != 0, before.turns.suit(graph, direction)
+  require before.bits_at(value) != 0, before.turns.suit(graph, direction)
   require every other in 0..graph.size() {
-    before.held(other) == 0 or before.turns.of[value] <= before.turns.of[other]
+    before.bits_at(other) == 0 or before.turns.of[value] <= before.turns.of[other]
   }
 
   require every other in 0..graph.size() {
-    after.held(other)
+    after.bits_at(other)
       == if other == value {
         0
       } else if graph.neighbors(direction, value).has(other) {
-        before.held(other) | before.held(value)
+        before.bits_at(other) | before.bits_at(value)
       } else {
-        before.held(other)
+        before.bits_at(other)
       }
   }
 
-  claim after.has_delivered(before, graph, direction, value, before.held(value))
+  claim after.has_delivered(before, graph, direction, value, before.bits_at(value))
 
-  // Whatever else holds bits comes later, so none of those can get here.
+  // Whatever else has bits comes later, so none of those can get here.
   prove every other in 0..graph.size() {
-    before.held(other) == 0 or other == value or not reaches(graph, direction, other, value)
+    before.bits_at(other) == 0 or other == value or not reaches(graph, direction, other, value)
   } by {
     turns_rise_along_a_chain(graph, direction, before.turns, other, value)
   }
