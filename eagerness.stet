@@ -205,17 +205,9 @@ pub fn Planner.add_source(edit self, name: Str, now: MonotonicTime) fails Proble
     @has_added(old self, name, [])
       and @kinds[@numbers[name]] == :source
       and @usage(name).is_new(now, 0s, 0s)
-  } else {
-    identical(self, old self)
   }
 
-  value = @add(name, [], Usage.new(now, 0s, 0s))
-  @graph.apply(Switch { value, to: :eager }) catch _ {
-    panic("a new value with no inputs can be eager")
-  }
-
-  @graph.pin_in_place(value)
-  @kinds[value] = :source
+  @add(name, :source, [], Usage.new(now, 0s, 0s))
 }
 
 // Adds a value that's computed from others, which have to be added first. It starts on demand.
@@ -237,15 +229,16 @@ pub fn Planner.add_derived(
       and @graph.modes[@numbers[name]] == :on_demand
       and @graph.pins[@numbers[name]] is none
       and @usage(name).is_new(now, compute_time, switch_overhead)
-  } else {
-    identical(self, old self)
   }
 
-  _ = @add(name, @numbers_of(inputs), Usage.new(now, compute_time, switch_overhead))
+  @add(name, :derived, @numbers_of(inputs), Usage.new(now, compute_time, switch_overhead))
 }
 
-fn Planner.add(edit self, name: Str, take inputs: List<Size>, take usage: Usage) -> Size
+// Gives a new value a vacant number if there is one, and otherwise the next.
+fn Planner.add(edit self, name: Str, kind: Kind, take inputs: List<Size>, take usage: Usage)
     fails Problem {
+  proved require kind == :derived
+    or (kind == :source and inputs.is_empty() and usage.is_new(usage.added, 0s, 0s))
   proved require usage.writes.is_new(usage.added)
   proved require every input in inputs { input < @kinds.size and @kinds[input] != :vacant }
 
@@ -254,20 +247,28 @@ fn Planner.add(edit self, name: Str, take inputs: List<Size>, take usage: Usage)
   if value == @graph.size() {
     @graph.add(inputs)
     @names.push(name)
-    @kinds.push(:derived)
+    @kinds.push(kind)
     @usages.push(usage)
     @serials.push(@next_serial)
   } else {
     @graph.reset(value, inputs)
     @names[value] = name
-    @kinds[value] = :derived
+    @kinds[value] = kind
     @usages[value] = usage
     @serials[value] = @next_serial
   }
 
   @numbers[name] = value
   @next_serial += 1
-  value
+
+  // The graph knows nothing of sources. One is always fresh, so there it's a value pinned to eager.
+  if kind == :source {
+    @graph.apply(Switch { value, to: :eager }) catch _ {
+      panic("a new value with no inputs can be eager")
+    }
+
+    @graph.pin_in_place(value)
+  }
 }
 
 // Forgets a value and all that was reported about it, and switches nothing. It's refused if the
@@ -386,8 +387,6 @@ pub fn Planner.record_read(edit self, name: Str, when: MonotonicTime, count: Siz
     reads = @usage(name).reads
     reads.has_counted(before.reads, count, when, @settings.half_life)
       and @only_changes_usage(old self, name, Usage { ..before, reads })
-  } else {
-    identical(self, old self)
   }
 
   @usages[@number(name)].reads.record(count, when, @settings.half_life)
@@ -402,8 +401,6 @@ pub fn Planner.record_write(edit self, name: Str, when: MonotonicTime, count: Si
     writes = @usage(name).writes
     writes.has_counted(before.writes, count, when, @settings.half_life)
       and @only_changes_usage(old self, name, Usage { ..before, writes })
-  } else {
-    identical(self, old self)
   }
 
   value = @number(name)
@@ -419,8 +416,6 @@ pub fn Planner.record_compute(edit self, name: Str, when: MonotonicTime, took: C
     computes = @usage(name).computes
     computes.has_sampled(before.computes, took, when, @settings.half_life)
       and @only_changes_usage(old self, name, Usage { ..before, computes })
-  } else {
-    identical(self, old self)
   }
 
   @usages[@derived_number(name)].computes.record(took, when, @settings.half_life)
@@ -435,8 +430,6 @@ pub fn Planner.record_update(edit self, name: Str, when: MonotonicTime, took: Co
     updates = @usage(name).updates
     updates.has_sampled(before.updates, took, when, @settings.half_life)
       and @only_changes_usage(old self, name, Usage { ..before, updates })
-  } else {
-    identical(self, old self)
   }
 
   @usages[@derived_number(name)].updates.record(took, when, @settings.half_life)
@@ -552,11 +545,7 @@ pub fn Planner.plan(self, now: MonotonicTime, limit: Limit? = none) -> Plan fail
 pub fn Planner.apply(edit self, step: Step) fails Problem {
   claim succeeds
     == (@is_derived(step.name) and (old @graph).allows(after(old @graph.modes, @switches([step]))))
-  claim if succeeds {
-    @graph.modes == after(old @graph.modes, @switches([step]))
-  } else {
-    identical(self, old self)
-  }
+  claim if succeeds { @graph.modes == after(old @graph.modes, @switches([step])) }
 
   claim @graph.pins == old @graph.pins
 
@@ -590,10 +579,7 @@ pub fn Planner.steps_to(self, name: Str, mode: Mode) -> List<Step> fails Problem
 // Puts a value in a mode, and keeps it there until it's unpinned. Returns the steps that this took,
 // which are recorded already, for you to carry out in order. It's refused if it contradicts a pin.
 pub fn Planner.pin(edit self, name: Str, mode: Mode) -> List<Step> fails Problem {
-  claim if fails {
-    not (old self).can_be(name, mode) and identical(self, old self)
-  }
-
+  claim if fails { not (old self).can_be(name, mode) }
   claim if succeeds {
     @graph.pins == (old @graph.pins).with_item_at(@numbers[name], some(mode))
       and (old self).can_take(result)
@@ -623,8 +609,6 @@ pub fn Planner.unpin(edit self, name: Str) fails Problem {
   claim succeeds == @is_derived(name)
   claim if succeeds {
     @graph.pins == (old @graph.pins).with_item_at(@numbers[name], none)
-  } else {
-    identical(self, old self)
   }
 
   claim @graph.modes == old @graph.modes
@@ -711,7 +695,7 @@ fn Planner.steps(self, switches: [Switch]) -> List<Step> {
 
 // The claims above are written in terms of these definitions.
 
-spec fn Planner.are_names_of(self, names: [Text], values: [Size]) -> Bool {
+spec fn Planner.are_names_of(self, names: [Str], values: [Size]) -> Bool {
   names.size == values.size and every at, name in names { @numbers.get(name) == values[at] }
 }
 
@@ -881,7 +865,7 @@ spec fn Planner.has_added(self, before: Planner, name: Str, inputs: [Str]) -> Bo
   value = @numbers.get(name) else return false
   (before.kinds.get(value) else :vacant) == :vacant
     and @serials[value] == before.next_serial
-    and before.are_numbers_of(@graph.inputs[value], inputs)
+    and before.are_names_of(inputs, @graph.inputs[value])
     and @only_differs_in(before, value)
 }
 
@@ -903,10 +887,6 @@ spec fn Planner.only_differs_in(self, before: Planner, value: Int) -> Bool {
         and @graph.pins[other] == before.graph.pins[other]
         and identical(@usages[other], before.usages[other]))
   }
-}
-
-spec fn Planner.are_numbers_of(self, values: [Size], names: [Str]) -> Bool {
-  names.size == values.size and every at, name in names { @numbers.get(name) == values[at] }
 }
 
 spec fn Planner.usage(self, name: Str) -> Usage {
