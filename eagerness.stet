@@ -1,7 +1,12 @@
 // Decides which derived values in a dependency graph to keep fresh, and which to compute when
 // asked.
+//
+// This file has every call, with what it promises as claims. Their helpers, and the definitions
+// that the claims use, are in planner/ by subject.
 
 pub module
+
+part planner/names, planner/editing, planner/prices, planner/steps
 
 import ./engine/decide {
   Price, is_cheapest, is_in_order, is_longest_paying_start, saved_by, saves_too_much, spent_on,
@@ -107,6 +112,7 @@ pub type Planner {
   vacancies: List<Size>,
   pub readonly settings: Settings,
 }
+  // The lists have a place for each value, and names and numbers agree.
   claim @names.size == @graph.size() and @kinds.size == @graph.size()
   claim @usages.size == @graph.size() and @serials.size == @graph.size()
   claim every value, name in @names { @kinds[value] == :vacant or @numbers.get(name) == value }
@@ -148,8 +154,16 @@ pub type Planner {
     @kinds[value] == :source or usage.writes.is_new(usage.added)
   }
 
-  // These also cover any method that's added later.
+  // The rest are promises of every call, including any that's added later, so the calls below don't
+  // repeat them. A call that fails changes nothing.
+  claim every pub method {
+    if fails { identical(self, old self) }
+  }
+
   claim every pub method { identical(@settings, old @settings) }
+
+  // A value stays, with its inputs, its pin and its measurements, until a call that's meant to
+  // change one of those.
   claim every pub method except [remove] {
     every value, kind in old @kinds { kind == :vacant or @has_value_of(old self, value) }
   }
@@ -178,10 +192,8 @@ pub type Planner {
   claim every pub method {
     @names.size == old @names.size or (old @vacancies).is_empty()
   }
-  claim every pub method {
-    if fails { identical(self, old self) }
-  }
 
+// Returns a planner with no values.
 pub fn Planner.new(settings: Settings = Settings {}) -> Planner {
   claim result.names.is_empty() and identical(result.settings, settings)
 
@@ -232,150 +244,6 @@ pub fn Planner.add_derived(
   }
 
   @add(name, :derived, @numbers_of(inputs), Usage.new(now, compute_time, switch_overhead))
-}
-
-// Gives a new value a vacant number if there is one, and otherwise the next.
-fn Planner.add(edit self, name: Str, kind: Kind, take inputs: List<Size>, take usage: Usage)
-    fails Problem {
-  proved require kind == :derived
-    or (kind == :source and inputs.is_empty() and usage.is_new(usage.added, 0s, 0s))
-  proved require usage.writes.is_new(usage.added)
-  proved require every input in inputs { input < @kinds.size and @kinds[input] != :vacant }
-
-  if @numbers.has(name) { fail :name_in_use(name) }
-  value = @vacancies.pop() else @graph.size()
-  if value == @graph.size() {
-    @graph.add(inputs)
-    @names.push(name)
-    @kinds.push(kind)
-    @usages.push(usage)
-    @serials.push(@next_serial)
-  } else {
-    @graph.reset(value, inputs)
-    @names[value] = name
-    @kinds[value] = kind
-    @usages[value] = usage
-    @serials[value] = @next_serial
-  }
-
-  @numbers[name] = value
-  @next_serial += 1
-
-  // The graph knows nothing of sources. One is always fresh, so there it's a value pinned to eager.
-  if kind == :source {
-    @graph.apply(Switch { value, to: :eager }) catch _ {
-      panic("a new value with no inputs can be eager")
-    }
-
-    @graph.pin_in_place(value)
-  }
-}
-
-// Forgets a value and all that was reported about it, and switches nothing. It's refused if the
-// value is an input of another, or if you've pinned it.
-pub fn Planner.remove(edit self, name: Str) fails Problem {
-  claim succeeds == (old self).can_remove(name)
-  claim if fails problem { (old self).explains_staying(problem, name) }
-  claim if succeeds {
-    removed = (old @numbers)[name]
-    not @numbers.has(name) and @kinds[removed] == :vacant and @only_differs_in(old self, removed)
-  }
-
-  value = @number(name)
-  if @graph.dependents[value].min_by(dependent => @serials[dependent]) is some(earliest) {
-    fail :still_an_input(name, @names[earliest])
-  }
-
-  if @kinds[value] == :derived and @graph.pins[value] is some(mode) { fail :pinned(name, mode) }
-  @graph.reset(value, [])
-  @graph.pin_in_place(value)
-  @numbers.swap_remove(name)
-  @names[value] = ""
-  @kinds[value] = :vacant
-  @usages[value] = Usage.new(@usages[value].added, 0s, 0s)
-  @vacancies.push(value)
-}
-
-// Gives a derived value a whole new list of inputs, and keeps all else about it. Returns the steps
-// that this took, which are recorded already, for you to carry out in order before you change the
-// real inputs. An eager value turns all that it will depend on eager. If a pin forbids that, it
-// goes on demand instead, with all that depends on it.
-pub fn Planner.set_inputs(edit self, name: Str, inputs: [Str]) -> List<Step> fails Problem {
-  claim succeeds == (old self).can_set_inputs(name, inputs)
-  claim @graph.pins == old @graph.pins
-  claim if succeeds {
-    @graph.inputs == (old @graph.inputs).with_item_at(@numbers[name], (old self).numbered(inputs))
-      and @graph.modes == after(old @graph.modes, (old self).switches(result))
-  }
-
-  // It does just what `steps_to_set_inputs` showed beforehand, so that one's claims apply.
-  claim if succeeds { result == (old self).steps_to_set_inputs(name, inputs) }
-  claim if fails problem {
-    (old self).steps_to_set_inputs(name, inputs) fails shown and shown == problem
-  }
-
-  change = @prepare_edit(name, inputs)
-  change.make(edit @graph)
-  @steps(change.switches)
-}
-
-// Returns the steps that `set_inputs` would take, or fails as it would, and changes nothing.
-pub fn Planner.steps_to_set_inputs(self, name: Str, inputs: [Str]) -> List<Step> fails Problem {
-  claim succeeds == @can_set_inputs(name, inputs)
-  claim if fails problem { @explains_refusal(problem, name, inputs) }
-  claim if succeeds {
-    @can_take(result)
-      and is_direct(@graph.modes, @switches(result))
-      and modes_for(@graph, @numbers[name], @numbered(inputs))
-        == after(@graph.modes, @switches(result))
-  }
-
-  @steps(@prepare_edit(name, inputs).switches)
-}
-
-fn Planner.prepare_edit(self, name: Str, inputs: [Str]) -> Edit fails Problem {
-  claim succeeds == @can_set_inputs(name, inputs)
-  claim if fails problem { @explains_refusal(problem, name, inputs) }
-  claim if succeeds {
-    result.value == @numbers[name] and result.inputs == @numbered(inputs) and result.suits(@graph)
-  }
-
-  value = @number(name)
-  numbers = @numbers_of(inputs)
-  prove numbers == @numbered(inputs)
-  if @kinds[value] == :source { fail :not_derived(name) }
-  edits.prepare(@graph, value, numbers) catch e {
-    match e {
-      Loop(found) => fail :depends_on_itself(@names_of(found.values))
-      Pinned(pin) => fail :pinned(@names[pin.value], :eager)
-    }
-  }
-}
-
-// Returns none if there's no such value. A source is always eager.
-pub fn Planner.mode(self, name: Str) -> Mode? {
-  claim (result is none) == not @numbers.has(name)
-  claim if @numbers.get(name) is some(value) { result == @graph.modes[value] }
-
-  @graph.modes[try @numbers.get(name)]
-}
-
-// Returns a value's inputs, each once, in the order that they were first listed. A source has none.
-pub fn Planner.inputs(self, name: Str) -> List<Text> fails Problem {
-  claim succeeds == @numbers.has(name)
-  claim if succeeds {
-    @are_names_of(result, Set.of(@graph.inputs[@numbers[name]]).keys())
-  }
-
-  @names_of(Set.of(@graph.inputs[@number(name)]).keys())
-}
-
-// Returns the values that have this one as an input, each once, in the order that they were added.
-pub fn Planner.dependents(self, name: Str) -> List<Text> fails Problem {
-  claim succeeds == @numbers.has(name)
-  claim if succeeds { @are_names_of(result, @dependents_as_added(@numbers[name])) }
-
-  @names_of(sorted_by_key(Set.of(@graph.dependents[@number(name)]).keys(), @serials))
 }
 
 // Reports reads from outside the graph. Leave out those that one value makes of its inputs.
@@ -433,41 +301,6 @@ pub fn Planner.record_update(edit self, name: Str, when: MonotonicTime, took: Co
   }
 
   @usages[@derived_number(name)].updates.record(took, when, @settings.half_life)
-}
-
-// Returns the rates and prices of the derived values, in the order that they were added.
-pub fn Planner.estimates(self, now: MonotonicTime) -> List<Estimate> fails Problem {
-  spec derived = @derived_as_added()
-  claim if every value in derived { @predicted_price(value, now) is not none } {
-    succeeds
-  } else {
-    fails :too_costly
-  }
-
-  claim if succeeds {
-    result.size == derived.size and every at, value in derived { @shows(result[at], value, now) }
-  }
-
-  traffics = pricing.traffic(@graph, @usages, @settings, now)
-  var estimates = List<Estimate>()
-  for at, value in @derived_values() {
-    invariant estimates.size == at
-      and every done in 0..at { @shows(estimates[done], derived[done], now) }
-
-    traffic = traffics[value]
-    price = @price(value, traffic, now)
-    estimates.push(Estimate {
-      name: @names[value],
-      mode: @graph.modes[value],
-      reads_per_second: traffic.reads,
-      changes_per_second: traffic.changes,
-      eager_price: price.eager * 1us,
-      on_demand_price: price.on_demand * 1us,
-      switching_cost: price.switching * 1us,
-    })
-  }
-
-  estimates
 }
 
 // Proposes the change that saves the most, after what it costs to make. Nothing is switched until
@@ -558,22 +391,47 @@ pub fn Planner.apply(edit self, step: Step) fails Problem {
   }
 }
 
-// Returns the steps that would put a value in a mode, whatever they cost, without taking them.
-pub fn Planner.steps_to(self, name: Str, mode: Mode) -> List<Step> fails Problem {
-  claim succeeds == @can_be(name, mode)
+// Returns none if there's no such value. A source is always eager.
+pub fn Planner.mode(self, name: Str) -> Mode? {
+  claim (result is none) == not @numbers.has(name)
+  claim if @numbers.get(name) is some(value) { result == @graph.modes[value] }
+
+  @graph.modes[try @numbers.get(name)]
+}
+
+// Returns the rates and prices of the derived values, in the order that they were added.
+pub fn Planner.estimates(self, now: MonotonicTime) -> List<Estimate> fails Problem {
+  spec derived = @derived_as_added()
+  claim if every value in derived { @predicted_price(value, now) is not none } {
+    succeeds
+  } else {
+    fails :too_costly
+  }
+
   claim if succeeds {
-    @can_take(result) and after(@graph.modes, @switches(result))[@numbers[name]] == mode
+    result.size == derived.size and every at, value in derived { @shows(result[at], value, now) }
   }
 
-  // No safe way there has fewer steps.
-  claim if succeeds { takes_at_least(@graph, @numbers[name], mode, result.size) }
+  traffics = pricing.traffic(@graph, @usages, @settings, now)
+  var estimates = List<Estimate>()
+  for at, value in @derived_values() {
+    invariant estimates.size == at
+      and every done in 0..at { @shows(estimates[done], derived[done], now) }
 
-  value = @derived_number(name)
-  switches = pins.switches_to(@graph, value, mode) catch e {
-    fail :pinned(@names[e.value], mode.other)
+    traffic = traffics[value]
+    price = @price(value, traffic, now)
+    estimates.push(Estimate {
+      name: @names[value],
+      mode: @graph.modes[value],
+      reads_per_second: traffic.reads,
+      changes_per_second: traffic.changes,
+      eager_price: price.eager * 1us,
+      on_demand_price: price.on_demand * 1us,
+      switching_cost: price.switching * 1us,
+    })
   }
 
-  @steps(switches)
+  estimates
 }
 
 // Puts a value in a mode, and keeps it there until it's unpinned. Returns the steps that this took,
@@ -604,6 +462,24 @@ pub fn Planner.pin(edit self, name: Str, mode: Mode) -> List<Step> fails Problem
   @steps(switches)
 }
 
+// Returns the steps that would put a value in a mode, whatever they cost, without taking them.
+pub fn Planner.steps_to(self, name: Str, mode: Mode) -> List<Step> fails Problem {
+  claim succeeds == @can_be(name, mode)
+  claim if succeeds {
+    @can_take(result) and after(@graph.modes, @switches(result))[@numbers[name]] == mode
+  }
+
+  // No safe way there has fewer steps.
+  claim if succeeds { takes_at_least(@graph, @numbers[name], mode, result.size) }
+
+  value = @derived_number(name)
+  switches = pins.switches_to(@graph, value, mode) catch e {
+    fail :pinned(@names[e.value], mode.other)
+  }
+
+  @steps(switches)
+}
+
 // Lets a value switch again. It stays in its mode for now.
 pub fn Planner.unpin(edit self, name: Str) fails Problem {
   claim succeeds == @is_derived(name)
@@ -616,288 +492,82 @@ pub fn Planner.unpin(edit self, name: Str) fails Problem {
   @graph.unpin(@derived_number(name))
 }
 
-fn Planner.derived_values(self) -> List<Size> {
-  claim result == @derived_as_added()
-
-  every_value = List<Size>.filled_by(@kinds.size, value => value)
-  derived = every_value.filter(value => @kinds[value] == :derived)
-  prove every_value == range_list(0, @kinds.size)
-  sorted_by_key(derived, @serials)
-}
-
-fn Planner.held_by_warm_up(self, now: MonotonicTime) -> List<Bool> {
-  claim result == @held(now)
-
-  warm_up.held(@graph, @usages.map(usage => now - usage.added < @settings.warm_up))
-}
-
-fn Planner.prices(self, now: MonotonicTime) -> List<Price> fails Problem {
-  claim if @has_every_price(now) {
-    succeeds and result == @predicted_prices(now)
-  } else {
-    fails :too_costly
+// Gives a derived value a whole new list of inputs, and keeps all else about it. Returns the steps
+// that this took, which are recorded already, for you to carry out in order before you change the
+// real inputs. An eager value turns all that it will depend on eager. If a pin forbids that, it
+// goes on demand instead, with all that depends on it.
+pub fn Planner.set_inputs(edit self, name: Str, inputs: [Str]) -> List<Step> fails Problem {
+  claim succeeds == (old self).can_set_inputs(name, inputs)
+  claim @graph.pins == old @graph.pins
+  claim if succeeds {
+    @graph.inputs == (old @graph.inputs).with_item_at(@numbers[name], (old self).numbered(inputs))
+      and @graph.modes == after(old @graph.modes, (old self).switches(result))
   }
 
-  var prices = List<Price>()
-  for value, traffic in pricing.traffic(@graph, @usages, @settings, now) {
-    invariant prices.size == value
-      and every done in 0..value { @predicted_price(done, now) == prices[done] }
-
-    prices.push(@price(value, traffic, now))
+  // It does just what `steps_to_set_inputs` showed beforehand, so that one's claims apply.
+  claim if succeeds { result == (old self).steps_to_set_inputs(name, inputs) }
+  claim if fails problem {
+    (old self).steps_to_set_inputs(name, inputs) fails shown and shown == problem
   }
 
-  prices
+  change = @prepare_edit(name, inputs)
+  change.make(edit @graph)
+  @steps(change.switches)
 }
 
-fn Planner.price(self, value: Size, traffic: Traffic, now: MonotonicTime) -> Price fails Problem {
-  pricing.price(@usages[value], traffic, @graph.modes[value], @settings, now) catch _ {
-    fail :too_costly
-  }
-}
-
-fn Planner.number(self, name: Str) -> Size fails Problem {
-  @numbers.get(name) else fail :unknown_name(name)
-}
-
-fn Planner.numbers_of(self, names: [Str]) -> List<Size> fails Problem {
-  var numbers = List<Size>()
-  for at, name in names {
-    invariant numbers.size == at
-      and every done in 0..at { @numbers.get(names[done]) == numbers[done] }
-
-    numbers.push(@number(name))
+// Returns the steps that `set_inputs` would take, or fails as it would, and changes nothing.
+pub fn Planner.steps_to_set_inputs(self, name: Str, inputs: [Str]) -> List<Step> fails Problem {
+  claim succeeds == @can_set_inputs(name, inputs)
+  claim if fails problem { @explains_refusal(problem, name, inputs) }
+  claim if succeeds {
+    @can_take(result)
+      and is_direct(@graph.modes, @switches(result))
+      and modes_for(@graph, @numbers[name], @numbered(inputs))
+        == after(@graph.modes, @switches(result))
   }
 
-  numbers
+  @steps(@prepare_edit(name, inputs).switches)
 }
 
-fn Planner.derived_number(self, name: Str) -> Size fails Problem {
+// Forgets a value and all that was reported about it, and switches nothing. It's refused if the
+// value is an input of another, or if you've pinned it.
+pub fn Planner.remove(edit self, name: Str) fails Problem {
+  claim succeeds == (old self).can_remove(name)
+  claim if fails problem { (old self).explains_staying(problem, name) }
+  claim if succeeds {
+    removed = (old @numbers)[name]
+    not @numbers.has(name) and @kinds[removed] == :vacant and @only_differs_in(old self, removed)
+  }
+
   value = @number(name)
-  if @kinds[value] == :source { fail :not_derived(name) }
-  value
-}
-
-fn Planner.names_of(self, values: [Size]) -> List<Text> {
-  require every value in values { value < @names.size }
-  proved require every value in values { @kinds[value] != :vacant }
-  claim @are_names_of(result, values)
-
-  values.map(value => @names[value])
-}
-
-fn Planner.steps(self, switches: [Switch]) -> List<Step> {
-  require every switch in switches { switch.value < @names.size }
-  proved require every switch in switches { @kinds[switch.value] != :vacant }
-  claim @switches(result) == switches and every step in result { @numbers.has(step.name) }
-
-  switches.map(switch => Step { name: @names[switch.value], to: switch.to })
-}
-
-// The claims above are written in terms of these definitions.
-
-spec fn Planner.are_names_of(self, names: [Str], values: [Size]) -> Bool {
-  names.size == values.size and every at, name in names { @numbers.get(name) == values[at] }
-}
-
-// The steps, with numbers in place of names.
-spec fn Planner.switches(self, steps: [Step]) -> List<Switch> {
-  steps.map(step => Switch { value: @numbers.get(step.name) else 0, to: step.to })
-}
-
-// No step is of a pinned value, and after each one, every input of an eager value is eager too.
-spec fn Planner.can_take(self, steps: [Step]) -> Bool {
-  (every step in steps { @numbers.has(step.name) }) and is_allowed_order(@graph, @switches(steps))
-}
-
-spec fn Planner.predicted_traffic(self, value: Int, now: MonotonicTime) -> Traffic {
-  pricing.predicted_traffic(@graph, @usages, @settings, now, value)
-}
-
-// It's none if a Duration couldn't hold it.
-spec fn Planner.predicted_price(self, value: Int, now: MonotonicTime) -> Price? {
-  if not (0 <= value < @names.size) { return none }
-  pricing.predicted_price(
-    @usages[value],
-    @predicted_traffic(value, now),
-    @graph.modes[value],
-    @settings,
-    now,
-  )
-}
-
-spec fn Planner.has_every_price(self, now: MonotonicTime) -> Bool {
-  every value in 0..@names.size { @predicted_price(value, now) is not none }
-}
-
-// This only means something if `has_every_price`.
-spec fn Planner.predicted_prices(self, now: MonotonicTime) -> [Price] {
-  range_list(0, @names.size)
-    .map(value => @predicted_price(value, now) else Price { eager: 0, on_demand: 0, switching: 0 })
-}
-
-// The estimate has this value's rates, and the prices that a plan uses for it.
-spec fn Planner.shows(self, estimate: Estimate, value: Int, now: MonotonicTime) -> Bool {
-  price = @predicted_price(value, now) else return false
-  traffic = @predicted_traffic(value, now)
-  estimate.name == @names[value]
-    and estimate.mode == @graph.modes[value]
-    and identical(estimate.reads_per_second, traffic.reads)
-    and identical(estimate.changes_per_second, traffic.changes)
-    and estimate.eager_price.micros() == price.eager
-    and estimate.on_demand_price.micros() == price.on_demand
-    and estimate.switching_cost.micros() == price.switching
-}
-
-spec fn Planner.dependents_as_added(self, value: Size) -> [Int] {
-  require value < @graph.size()
-  claim result.all_distinct(other => other)
-  claim every other in 0..@graph.size() { result.has(other) == @graph.inputs[other].has(value) }
-
-  by_key(Set.of(@graph.dependents[value]).keys(), @serials)
-}
-
-spec fn Planner.derived_as_added(self) -> [Int] {
-  claim every value: Int { result.has(value) == (@kinds.get(value) == :derived) }
-
-  by_key(range_list(0, @kinds.size).filter(value => @kinds.get(value) == :derived), @serials)
-}
-
-// For each value, whether its warm-up ends after `now`. In microseconds, the sum can't be cut
-// short.
-spec fn Planner.too_new(self, now: MonotonicTime) -> [Bool] {
-  @usages.map(usage => (usage.added - now).micros() + @settings.warm_up.micros() > 0)
-}
-
-// For each value, whether the warm-up holds it.
-spec fn Planner.held(self, now: MonotonicTime) -> [Bool] {
-  range_list(0, @graph.size()).map(value => is_held(@graph, @too_new(now), value))
-}
-
-// The plan leads to the cheapest boundary at the predicted prices.
-spec fn Planner.is_best(self, plan: Plan, now: MonotonicTime) -> Bool {
-  modes = after(@graph.modes, @switches(plan.steps))
-  is_cheapest(@graph, @held(now), @predicted_prices(now), modes)
-}
-
-// The plan says what its own steps save and cost, at the predicted prices.
-spec fn Planner.adds_up(self, plan: Plan, now: MonotonicTime) -> Bool {
-  prices = @predicted_prices(now)
-  plan.saving.micros() == saved_by(prices, @graph.modes, @switches(plan.steps))
-    and plan.switching_cost.micros() == spent_on(prices, @graph.modes, @switches(plan.steps))
-}
-
-spec fn Planner.is_derived(self, name: Str) -> Bool {
-  @numbers.get(name) is some(value) and @kinds.get(value) == :derived
-}
-
-// There's a boundary that keeps every pin and has this derived value in this mode.
-spec fn Planner.can_be(self, name: Str, mode: Mode) -> Bool {
-  @is_derived(name)
-    and any modes: List<Mode> { @graph.allows(modes) and modes.get(@numbers[name]) == mode }
-}
-
-spec fn Planner.numbered(self, names: [Str]) -> [Size] {
-  names.map(name => @numbers.get(name) else 0)
-}
-
-spec fn Planner.knows(self, name: Str, inputs: [Str]) -> Bool {
-  @numbers.has(name) and every input in inputs { @numbers.has(input) }
-}
-
-spec fn Planner.can_set_inputs(self, name: Str, inputs: [Str]) -> Bool {
-  @knows(name, inputs)
-    and @is_derived(name)
-    and not closes_a_loop(@graph, @numbers[name], @numbered(inputs))
-    and modes_for(@graph, @numbers[name], @numbered(inputs)) is not none
-}
-
-// The problem is true of this edit, and none that comes before it is.
-spec fn Planner.explains_refusal(self, problem: Problem, name: Str, inputs: [Str]) -> Bool {
-  if not @knows(name, inputs) {
-    return problem is :unknown_name(unknown)
-      and not @numbers.has(unknown)
-      and (unknown == name or any input in inputs { input == unknown })
+  if @graph.dependents[value].min_by(dependent => @serials[dependent]) is some(earliest) {
+    fail :still_an_input(name, @names[earliest])
   }
 
-  if not @is_derived(name) { return problem is :not_derived(source) and source == name }
-  value = @numbers[name]
-  numbers = @numbered(inputs)
-  if closes_a_loop(@graph, value, numbers) {
-    return problem is :depends_on_itself(names) and any values: List<Size> {
-      @are_names_of(names, values) and is_loop(@graph, value, numbers, values)
-    }
+  if @kinds[value] == :derived and @graph.pins[value] is some(mode) { fail :pinned(name, mode) }
+  @graph.reset(value, [])
+  @graph.pin_in_place(value)
+  @numbers.swap_remove(name)
+  @names[value] = ""
+  @kinds[value] = :vacant
+  @usages[value] = Usage.new(@usages[value].added, 0s, 0s)
+  @vacancies.push(value)
+}
+
+// Returns a value's inputs, each once, in the order that they were first listed. A source has none.
+pub fn Planner.inputs(self, name: Str) -> List<Text> fails Problem {
+  claim succeeds == @numbers.has(name)
+  claim if succeeds {
+    @are_names_of(result, Set.of(@graph.inputs[@numbers[name]]).keys())
   }
 
-  // Pins only stop an edit if no modes at all would do.
-  problem is :pinned(pinned, :eager)
-    and @numbers.has(pinned)
-    and is_in_the_way(@graph, [value], :on_demand, @numbers[pinned])
-    and not could_keep_pins(@graph, value, numbers)
+  @names_of(Set.of(@graph.inputs[@number(name)]).keys())
 }
 
-spec fn Planner.is_an_input(self, value: Size) -> Bool {
-  any inputs in @graph.inputs { inputs.has(value) }
-}
+// Returns the values that have this one as an input, each once, in the order that they were added.
+pub fn Planner.dependents(self, name: Str) -> List<Text> fails Problem {
+  claim succeeds == @numbers.has(name)
+  claim if succeeds { @are_names_of(result, @dependents_as_added(@numbers[name])) }
 
-spec fn Planner.can_remove(self, name: Str) -> Bool {
-  value = @numbers.get(name) else return false
-  not @is_an_input(value) and (not @is_derived(name) or @graph.pins[value] is none)
-}
-
-// The problem is the first reason why this value can't be removed.
-spec fn Planner.explains_staying(self, problem: Problem, name: Str) -> Bool {
-  value = @numbers.get(name) else return problem is :unknown_name(unknown) and unknown == name
-  if not @is_an_input(value) {
-    return problem is :pinned(pinned, mode) and pinned == name and @graph.pins[value] == mode
-  }
-
-  problem is :still_an_input(input, dependent)
-    and input == name
-    and @numbers.get(dependent) is some(earliest)
-    and @graph.inputs[earliest].has(value)
-    and every other, inputs in @graph.inputs {
-      not inputs.has(value) or @serials[earliest] <= @serials[other]
-    }
-}
-
-// There's one more value, which is the latest, with this name and exactly these inputs.
-spec fn Planner.has_added(self, before: Planner, name: Str, inputs: [Str]) -> Bool {
-  value = @numbers.get(name) else return false
-  (before.kinds.get(value) else :vacant) == :vacant
-    and @serials[value] == before.next_serial
-    and before.are_names_of(inputs, @graph.inputs[value])
-    and @only_differs_in(before, value)
-}
-
-// It still has this value of `before`, with its name, its kind and its place among the others.
-spec fn Planner.has_value_of(self, before: Planner, value: Int) -> Bool {
-  0 <= value < min(@names.size, before.names.size)
-    and @names[value] == before.names[value]
-    and @kinds[value] == before.kinds[value]
-    and @serials[value] == before.serials[value]
-}
-
-// No other value has come or gone, or changed in any way.
-spec fn Planner.only_differs_in(self, before: Planner, value: Int) -> Bool {
-  every other in 0..max(@names.size, before.names.size) {
-    other == value
-      or (@has_value_of(before, other)
-        and @graph.inputs[other] == before.graph.inputs[other]
-        and @graph.modes[other] == before.graph.modes[other]
-        and @graph.pins[other] == before.graph.pins[other]
-        and identical(@usages[other], before.usages[other]))
-  }
-}
-
-spec fn Planner.usage(self, name: Str) -> Usage {
-  require @numbers.has(name)
-
-  @usages[@numbers[name]]
-}
-
-// The value with this name has this usage, and all else is as it was before.
-spec fn Planner.only_changes_usage(self, before: Planner, name: Str, usage: Usage) -> Bool {
-  value = before.numbers.get(name) else return false
-  identical(@usages, before.usages.with_item_at(value, usage))
-    and identical(self, Planner { ..before, usages: @usages })
+  @names_of(sorted_by_key(Set.of(@graph.dependents[@number(name)]).keys(), @serials))
 }
