@@ -25,6 +25,8 @@ pub fn by_reach(
   scarcity = scarcities(lowest)
   places = places_in_walk(graph, direction, heading, scarcity)
   scales = List<Int>.filled_by(graph.size(), value => scarcity[value].bit_width())
+
+  // Sorting only moves the values around, so each is still there once.
   proof sorting_twice_loses_nothing(values, places, scales)
   sorted_by_key(sorted_by_key(values, places), scales)
 }

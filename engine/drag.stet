@@ -116,6 +116,8 @@ fn in_safe_order(graph: Graph, values: [Size], mode: Mode) -> List<Switch> {
   for at, value in ordered {
     invariant switches.size == at
       and every done in 0..at { switches[done] == Switch { value: ordered[done], to: mode } }
+
+    // Every switch so far was safe, and they have put just the values before this one in the mode.
     invariant is_safe_order(graph.inputs, graph.modes, switches)
     invariant every other in 0..graph.size() {
       after(graph.modes, switches)[other]

@@ -29,7 +29,6 @@ pub fn Grouping.new(graph: Graph, direction: Direction) -> Grouping {
 
   heading = graph.heading(direction)
   values = List<Size>.filled_by(graph.size(), value => value)
-  prove values == range_list(0, graph.size())
   if is_shallow(graph, direction, heading) {
     return Grouping { batch_order: values, layout: heading }
   }
@@ -47,7 +46,6 @@ fn is_shallow(graph: Graph, direction: Direction, heading: [Size]) -> Bool {
   var paths = List<Size>.filled(graph.size(), 1), spare: Size = few_paths * graph.size()
   for value in reverse heading {
     neighbors = graph.neighbors(direction, value)
-    prove every neighbor in neighbors { neighbor < graph.size() }
     for neighbor in neighbors {
       invariant every each in paths { each + spare <= few_paths * graph.size() + 1 }
 

@@ -24,7 +24,6 @@ pub fn lowest_in_reach(graph: Graph, direction: Direction, heading: [Size]) -> L
     }
 
     neighbors = graph.neighbors(direction, value)
-    prove every neighbor in neighbors { neighbor < graph.size() }
     var least = lowest[value]
     for place, neighbor in neighbors {
       invariant every each in neighbors[..place] { is_no_higher(least, lowest[each]) }
