@@ -40,13 +40,7 @@ None.
 - Writes to two sources are two changes, even if the user's system handles them in one batch.
 - Reports may arrive out of order. Asking about a time before a rate's latest report gives the rate
   as of that report.
-- A report with a stray time is accepted, since the package has no clock to judge by. One dated far
-  ahead hides that rate's true reports until then.
 - A rate is measured from when its value was added, or from its earliest report if that's earlier. It's
   measured over at least the warm-up, so a value's first few events aren't blown up.
 - A value that the warm-up holds also holds the values that it would have to switch with. So a new
   eager value keeps all that it depends on eager.
-- A value that has warmed up frees the new values that it depends on even if it's pinned on demand.
-- Prices are rounded to whole microseconds over the horizon. If one is more than a Duration holds
-  (about 36,000 years), plans and estimates fail with `too_costly`, even if that value is pinned. So
-  use a pin, and not an endless `switch_overhead`, for a value that must never switch.

@@ -103,7 +103,7 @@ fn repeating_worths(edit rng: random.Rng, period: Int, size: Size) -> List<i128>
 // Draws a long graph and its worths for each seed, lets `reshape` change them, and expects the
 // search to find the best cut in a few hundred passes at most. Half of them take about 4, and a
 // search that's quadratic takes thousands. The seeds are fixed, since no simple search is quick on
-// every graph: see "Size" in the README.
+// every graph: see "Size and speed" in the README.
 fn expect_few_passes(seeds: Int, reshape: fn(edit random.Rng, edit Graph, edit List<i128>)) {
   size = 10_000
   for seed in 0..seeds {

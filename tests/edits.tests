@@ -204,9 +204,8 @@ test "the README's follow and removal" {
   now = Clock.monotonic()
   var planner = Planner.new()
   planner.add_source("posts", now)
-  planner.add_derived("ranked", ["posts"], now, compute_time: 10ms)
-  planner.add_derived("feed", ["ranked"], now, compute_time: 2ms)
-  for step in planner.steps_to("feed", :eager) { planner.apply(step) }
+  planner.add_derived("feed", ["posts"], now, compute_time: 2ms)
+  expect planner.pin("feed", :eager) == [eager("feed")]
 
   planner.add_source("ann", now)
   planner.add_derived("ann's best", ["ann"], now, compute_time: 5ms)
@@ -214,13 +213,11 @@ test "the README's follow and removal" {
     == [eager("ann's best")]
 
   for follower in planner.dependents("ann's best") {
-    expect planner.set_inputs(
-      follower,
-      planner.inputs(follower).filter(input => input != "ann's best"),
-    ) == []
+    rest = planner.inputs(follower).filter(input => input != "ann's best")
+    expect planner.set_inputs(follower, rest) == []
   }
 
   planner.remove("ann's best")
   planner.remove("ann")
-  expect planner.inputs("feed") == ["ranked"] and planner.mode("ann") is none
+  expect planner.inputs("feed") == ["posts"] and planner.mode("ann") is none
 }
